@@ -1,0 +1,22 @@
+# Notes
+
+## Open questions about the spec
+- **What does "no choice" say?** We take it that the person read the whole list, so every item was
+  passed over. A caller who knows that the list went unread shouldn't report it.
+- **How is "how far the list moves" measured?** In steps, for the list as a whole. In one step, two
+  neighbors trade places, or the last item gives way to a new one. Pinned places are stepped over.
+  Changes that eligibility or pins force are made at once, and use no steps.
+- **What if a pinned item isn't eligible?** Eligibility wins. The item isn't shown, and its place is
+  filled like any other.
+- **What if too few items are eligible to reach a pin's place?** The call is refused, since any list
+  would have a gap, or lack the pinned item, or have it in the wrong place.
+
+## Rules that must always hold
+1. An item below the one that I chose is never credited or penalized.
+2. The item that I chose is credited once, and each one above it is passed over once.
+3. A list holds only eligible items, each at most once, and is as full as they allow.
+4. An eligible item that's pinned is in its place.
+5. My feedback applies to the list that I was shown, even if the order has changed since.
+6. The list never moves further between showings than the limit allows, unless eligibility or pins
+   force it to.
+7. A call that's refused changes nothing.

@@ -1,0 +1,2 @@
+# shortlist
+Learns which few items to show, and in what order, from the position that a person picks.

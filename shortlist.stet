@@ -1,0 +1,3 @@
+// Learns which few items to show, and in what order, from the position that a person picks.
+
+pub module
