@@ -1,0 +1,32 @@
+fn appeal(chosen: Size, passed_over: Size, reports: Size) -> F64 {
+  Tally { chosen, passed_over }.optimistic_appeal(reports)
+}
+
+test "an item that nobody has reached gets the benefit of the doubt" (reports: Size) {
+  expect appeal(0, 0, reports) == 1.0
+}
+
+// After 53 reports z is just over 2, and for z = 2, 20 of 100 has a Wilson bound of 0.2908.
+expect (appeal(20, 80, 53) - 0.2908).abs() < 0.0002
+
+test "of two items that are chosen equally often, the less known ranks higher" {
+  expect appeal(1, 4, 1000) > appeal(10, 40, 1000)
+  expect appeal(10, 40, 1000) > appeal(100, 400, 1000)
+}
+
+test "an item that was written off gains on a well-known one as reports come in" {
+  expect appeal(0, 20, 100) < appeal(2500, 7500, 100)
+  expect appeal(0, 20, 10_000) > appeal(2500, 7500, 10_000)
+}
+
+test "the estimate lies between the rate so far and 1" (chosen: u32, passed: u32, reports: u32) {
+  estimate = appeal(chosen, passed, reports)
+  expect 0.0 < estimate <= 1.0
+  if passed > 0 { expect estimate > F64(chosen) / (F64(chosen) + F64(passed)) }
+}
+
+test "a pick never hurts, and a pass always does" (chosen: u16, passed: u16, reports: u32) {
+  before = appeal(chosen, passed, reports)
+  expect appeal(Int(chosen) + 1, passed, reports) >= before
+  expect appeal(chosen, Int(passed) + 1, reports) < before
+}
