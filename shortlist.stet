@@ -1,7 +1,66 @@
 // Learns which few items to show, and in what order, from the position that a person picks.
+//
+// People read a list from the top until something suits. So the items above the one that they chose
+// were passed over, and those below it were never seen. Positions count from 0.
 
 pub module
 
+import ./order
 import ./tally
 
 pub type Tally = tally.Tally
+
+// A list as it was shown. Keep it until you know what was chosen, and then give it to `record`.
+pub type Showing<Item: Key + Owned + Copy> { pub readonly items: List<Item> }
+
+pub type Learner<Item: Key + Owned + Copy> {
+  pub readonly size: Size,
+  pub readonly reports: Size,
+  tallies: Map<Item, Tally>,
+}
+
+// The position that was reported isn't in the list that was shown, which had `size` items.
+pub data NoSuchPosition { position: Int, size: Size }
+
+NoSuchPosition is Shown {
+  fn text(self) -> Text {
+    "a list of {@size.with_noun("item", "items")} has no position {@position}"
+  }
+}
+
+// Makes a learner whose lists have up to `size` items.
+pub fn Learner.new(size: Size) -> Learner<Item> { Learner { size, reports: 0, tallies: Map() } }
+
+// Returns the next list to show. Among new items that look equally good, those that come first in
+// `eligible` go first.
+pub fn Learner.show(edit self, eligible: [Item]) -> Showing<Item> {
+  Showing { items: order.best(Set.of(eligible).keys(), @size, item => @optimistic_appeal(item)) }
+}
+
+// Learns from the position that was chosen in a showing, or from `none` if the person read it all
+// and chose nothing. Showings can be reported late, in any order or never, but each call counts.
+pub fn Learner.record(edit self, showing: Showing<Item>, chosen: Int?) fails NoSuchPosition {
+  if chosen is some(position) and not (0 <= position < showing.items.size) {
+    fail NoSuchPosition { position, size: showing.items.size }
+  }
+
+  @reports += 1
+  for position, item in showing.items {
+    edit counts = @tallies.get_or_insert(item, Tally {})
+    if chosen == position {
+      counts.chosen += 1
+      return
+    }
+
+    counts.passed_over += 1
+  }
+}
+
+// Returns how often an item has been chosen and passed over.
+pub fn Learner.tally(self, item: Item) -> Tally { @tallies.get(item) else Tally {} }
+
+// Returns the number that an item is ranked by: the highest chance, from 0 to 1, that someone who
+// reaches it may plausibly have of choosing it.
+pub fn Learner.optimistic_appeal(self, item: Item) -> F64 {
+  @tally(item).optimistic_appeal(@reports)
+}

@@ -1,0 +1,55 @@
+const letters: List<Text> = ["a", "b", "c", "d", "e", "f"]
+
+test "the first list follows the order of the eligible items" {
+  var learner = Learner<Text>.new(3)
+  expect learner.show(letters).items == ["a", "b", "c"]
+}
+
+test "a list is short if few items are eligible, and repeats none" {
+  var learner = Learner<Text>.new(3)
+  expect learner.show(["b", "a", "b", "b"]).items == ["b", "a"]
+  expect learner.show([]).items == []
+}
+
+test "items above the choice were passed over, and those below it weren't seen" {
+  var learner = Learner<Text>.new(4)
+  learner.record(learner.show(letters), chosen: 1)
+  expect learner.tally("a") == Tally { passed_over: 1 }
+  expect learner.tally("b") == Tally { chosen: 1 }
+  expect learner.tally(each("c", "d", "e")) == Tally {}
+  expect learner.optimistic_appeal("c") == learner.optimistic_appeal("never shown")
+}
+
+test "if nothing is chosen, the whole list was passed over" {
+  var learner = Learner<Text>.new(2)
+  learner.record(learner.show(letters), chosen: none)
+  expect learner.tally(each("a", "b")) == Tally { passed_over: 1 }
+  expect learner.tally("c") == Tally {}
+}
+
+test "late feedback applies to the list that was shown" {
+  var learner = Learner<Text>.new(2)
+  early = learner.show(["a", "b"])
+  learner.record(learner.show(["a", "b"]), chosen: 1)
+  expect learner.show(["a", "b"]).items == ["b", "a"]
+
+  learner.record(early, chosen: 0)
+  expect learner.tally("a") == Tally { chosen: 1, passed_over: 1 }
+  expect learner.tally("b") == Tally { chosen: 1 }
+}
+
+test "a position that wasn't shown is refused, and teaches nothing" {
+  var learner = Learner<Text>.new(5)
+  showing = learner.show(["a", "b"])
+  position = each(-1, 2, 4, Int.min_value(), Int.max_value())
+  expect learner.record(showing, position) fails NoSuchPosition { position, size: 2 }
+  expect learner.reports == 0 and learner.tally("a") == Tally {}
+}
+
+expect "{NoSuchPosition { position: 3, size: 1 }}" == "a list of 1 item has no position 3"
+
+test "an item can be a number or a tuple" {
+  var by_id = Learner<Int>.new(1), by_pair = Learner<(Text, Int)>.new(1)
+  expect by_id.show([7, 8]).items == [7]
+  expect by_pair.show([("page", 7)]).items == [("page", 7)]
+}
