@@ -6,8 +6,11 @@
 pub module
 
 import ./order
+import ./pinning
 import ./tally
 
+pub type BadPin = pinning.BadPin
+pub type Pin<Item: Key + Owned + Copy> = pinning.Pin<Item>
 pub type Tally = tally.Tally
 
 // A list as it was shown. Keep it until you know what was chosen, and then give it to `record`.
@@ -33,8 +36,13 @@ pub fn Learner.new(size: Size) -> Learner<Item> { Learner { size, reports: 0, ta
 
 // Returns the next list to show. Among new items that look equally good, those that come first in
 // `eligible` go first.
-pub fn Learner.show(edit self, eligible: [Item]) -> Showing<Item> {
-  Showing { items: order.best(Set.of(eligible).keys(), @size, item => @optimistic_appeal(item)) }
+pub fn Learner.show(edit self, eligible: [Item], pins: [Pin<Item>] = []) -> Showing<Item>
+    fails BadPin {
+  candidates = Set.of(eligible)
+  places = pinning.reserve(pins, candidates, @size)
+  unpinned = candidates.keys().filter(item => not pins.any(pin => pin.item == item))
+  ranked = order.best(unpinned, places.size, item => @optimistic_appeal(item))
+  Showing { items: pinning.fill(places, ranked) }
 }
 
 // Learns from the position that was chosen in a showing, or from `none` if the person read it all

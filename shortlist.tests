@@ -53,3 +53,40 @@ test "an item can be a number or a tuple" {
   expect by_id.show([7, 8]).items == [7]
   expect by_pair.show([("page", 7)]).items == [("page", 7)]
 }
+
+fn pin(item: Str, position: Int) -> Pin<Text> { Pin { item, position } }
+
+test "pinned items take their places, and the rest go around them" {
+  var learner = Learner<Text>.new(4)
+  expect learner.show(letters, [pin("a", 3), pin("f", 1)]).items == ["b", "f", "c", "a"]
+}
+
+test "a pinned item stays however often it's passed over" {
+  var learner = Learner<Text>.new(2)
+  for _ in 0..50 {
+    showing = learner.show(letters, [pin("f", 0)])
+    expect showing.items[0] == "f"
+    learner.record(showing, chosen: 1)
+  }
+
+  expect learner.tally("f") == Tally { passed_over: 50 }
+}
+
+test "a pin doesn't make its item eligible" {
+  var learner = Learner<Text>.new(3)
+  expect learner.show(["a", "b"], [pin("z", each(0, 2))]).items == ["a", "b"]
+}
+
+test "a pin may be repeated" {
+  var learner = Learner<Text>.new(2)
+  expect learner.show(letters, [pin("c", 0), pin("c", 0)]).items == ["c", "a"]
+}
+
+test "pins that can't be honored are refused" {
+  var learner = Learner<Text>.new(3)
+  expect learner.show(letters, [pin("a", 3)]) fails :outside_list(3, 3)
+  expect learner.show(letters, [pin("z", -1)]) fails :outside_list(-1, 3)
+  expect learner.show(letters, [pin("a", 1), pin("b", 1)]) fails :two_items(1)
+  expect learner.show(letters, [pin("a", 0), pin("a", 2)]) fails :two_positions(0, 2)
+  expect learner.show(["a", "b", "a"], [pin("a", 2)]) fails :too_few_items(2, 2)
+}
