@@ -5,7 +5,7 @@
 
 pub module
 
-import ./order
+import ./arrange
 import ./pinning
 import ./tally
 
@@ -18,8 +18,10 @@ pub type Showing<Item: Key + Owned + Copy> { pub readonly items: List<Item> }
 
 pub type Learner<Item: Key + Owned + Copy> {
   pub readonly size: Size,
+  pub readonly max_steps: Size,
   pub readonly reports: Size,
   tallies: Map<Item, Tally>,
+  last_shown: Showing<Item>,
 }
 
 // The position that was reported isn't in the list that was shown, which had `size` items.
@@ -31,18 +33,27 @@ NoSuchPosition is Shown {
   }
 }
 
-// Makes a learner whose lists have up to `size` items.
-pub fn Learner.new(size: Size) -> Learner<Item> { Learner { size, reports: 0, tallies: Map() } }
+// Makes a learner whose lists have up to `size` items, and move by up to `max_steps` steps from one
+// showing to the next. In a step, two neighbors trade places, or the last item gives way to a new
+// one. Pinned places are stepped over.
+pub fn Learner.new(size: Size, max_steps: Size = 1) -> Learner<Item> {
+  Learner { size, max_steps, reports: 0, tallies: Map(), last_shown: Showing { items: [] } }
+}
 
-// Returns the next list to show. Among new items that look equally good, those that come first in
-// `eligible` go first.
+// Returns the next list to show, which stays close to the one that this returned last. Among new
+// items that look equally good, those that come first in `eligible` go first.
 pub fn Learner.show(edit self, eligible: [Item], pins: [Pin<Item>] = []) -> Showing<Item>
     fails BadPin {
-  candidates = Set.of(eligible)
-  places = pinning.reserve(pins, candidates, @size)
-  unpinned = candidates.keys().filter(item => not pins.any(pin => pin.item == item))
-  ranked = order.best(unpinned, places.size, item => @optimistic_appeal(item))
-  Showing { items: pinning.fill(places, ranked) }
+  items = arrange.next_list(
+    @last_shown.items,
+    eligible,
+    pins,
+    @size,
+    @max_steps,
+    item => @optimistic_appeal(item),
+  )
+  @last_shown = Showing { items }
+  @last_shown
 }
 
 // Learns from the position that was chosen in a showing, or from `none` if the person read it all

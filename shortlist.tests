@@ -90,3 +90,26 @@ test "pins that can't be honored are refused" {
   expect learner.show(letters, [pin("a", 0), pin("a", 2)]) fails :two_positions(0, 2)
   expect learner.show(["a", "b", "a"], [pin("a", 2)]) fails :too_few_items(2, 2)
 }
+
+test "a list moves one step at a time, unless more are allowed" {
+  var learner = Learner<Text>.new(3), hasty = Learner<Text>.new(3, max_steps: 99)
+  learner.record(learner.show(letters), chosen: 2)
+  hasty.record(hasty.show(letters), chosen: 2)
+  expect learner.show(letters).items == ["a", "c", "b"]
+  expect learner.show(letters).items == ["c", "a", "b"]
+  expect learner.show(letters).items == ["c", "a", "d"]
+  expect hasty.show(letters).items == ["c", "d", "e"]
+}
+
+test "a list stays as it is until there's something to learn from" {
+  var learner = Learner<Text>.new(3)
+  first = learner.show(letters)
+  expect learner.show(letters.reversed()) == first
+}
+
+test "a refused call doesn't disturb the next list" {
+  var learner = Learner<Text>.new(2)
+  first = learner.show(["c", "d"])
+  expect learner.show(["a"], [pin("a", 1)]) fails :too_few_items(1, 1)
+  expect learner.show(letters) == first
+}

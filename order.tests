@@ -1,0 +1,30 @@
+// Each number is its own score.
+fn improved(row: [Int], shown: Size, max_steps: Size) -> List<Int> {
+  var changed = copy row
+  improve(edit changed, shown, max_steps, number => F64(number))
+  copy changed[..shown]
+}
+
+test "the step that gains most comes first" {
+  expect improved([1, 2, 9, 8], 4, 1) == [1, 9, 2, 8]
+  expect improved([5, 6, 3, 2, 8, 7], 3, 1) == [5, 6, 8]
+}
+
+test "a new item comes in at the bottom, and climbs a place with each step" {
+  expect improved([3, 2, 1, 9], 3, 0) == [3, 2, 1]
+  expect improved([3, 2, 1, 9], 3, 1) == [3, 2, 9]
+  expect improved([3, 2, 1, 9], 3, 2) == [3, 9, 2]
+  expect improved([3, 2, 1, 9], 3, 3) == [9, 3, 2]
+}
+
+test "a tie moves nothing" {
+  var row: List<Int> = [1, 2, 3, 4]
+  improve(edit row, 2, 5, _ => 0.5)
+  expect row == [1, 2, 3, 4]
+}
+
+test "enough steps reach the best order" (numbers: List<u8>, count: u8) {
+  row = numbers.map(number => Int(number))
+  shown = min(Int(count) % 13, row.size)
+  expect improved(row, shown, 1 << 40) == copy row.sorted().reversed()[..shown]
+}
