@@ -44,16 +44,23 @@ pub fn Learner.new(size: Size, max_steps: Size = 1) -> Learner<Item> {
 // items that look equally good, those that come first in `eligible` go first.
 pub fn Learner.show(edit self, eligible: [Item], pins: [Pin<Item>] = []) -> Showing<Item>
     fails BadPin {
-  items = arrange.next_list(
-    @last_shown.items,
-    eligible,
-    pins,
-    @size,
-    @max_steps,
-    item => @optimistic_appeal(item),
-  )
-  @last_shown = Showing { items }
+  @last_shown = @show_after(@last_shown, eligible, pins)
   @last_shown
+}
+
+// Like `show`, but stays close to the showing that you pass, and remembers nothing. Use it when
+// several people share a learner, with the last list that this person saw, or `none` for their
+// first.
+pub fn Learner.show_after(
+  self,
+  previous: Showing<Item>?,
+  eligible: [Item],
+  pins: [Pin<Item>] = [],
+) -> Showing<Item> fails BadPin {
+  before = previous?.items else []
+  items =
+    arrange.next_list(before, eligible, pins, @size, @max_steps, item => @optimistic_appeal(item))
+  Showing { items }
 }
 
 // Learns from the position that was chosen in a showing, or from `none` if the person read it all

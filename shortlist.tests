@@ -113,3 +113,19 @@ test "a refused call doesn't disturb the next list" {
   expect learner.show(["a"], [pin("a", 1)]) fails :too_few_items(1, 1)
   expect learner.show(letters) == first
 }
+
+test "people who share a learner each keep a familiar list, and learn from each other" {
+  var learner = Learner<Text>.new(3)
+  ann = learner.show_after(none, letters)
+  var bob = learner.show_after(none, letters)
+  for _ in 0..10 {
+    learner.record(bob, bob.items.find("e"))
+    bob = learner.show_after(bob, letters)
+  }
+
+  expect bob.items[0] == "e"
+  expect learner.show_after(ann, letters).items == ["a", "b", "e"]
+
+  learner.record(ann, chosen: 0)
+  expect learner.tally("a").chosen == 1
+}
