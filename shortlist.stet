@@ -5,6 +5,8 @@
 
 pub module
 
+import bytes { Bytes }
+import json { Json }
 import ./arrange
 import ./pinning
 import ./tally
@@ -15,6 +17,9 @@ pub type Tally = tally.Tally
 
 // A list as it was shown. Keep it until you know what was chosen, and then give it to `record`.
 pub type Showing<Item: Key + Owned + Copy> { pub readonly items: List<Item> }
+  claim every i in 0..@items.size {
+    every j in 0..i { @items[i] != @items[j] }
+  }
 
 pub type Learner<Item: Key + Owned + Copy> {
   pub readonly size: Size,
@@ -23,6 +28,12 @@ pub type Learner<Item: Key + Owned + Copy> {
   tallies: Map<Item, Tally>,
   last_shown: Showing<Item>,
 }
+
+// Both can be saved, and a showing can travel with its page and come back with the choice.
+pub Showing<Item: Key + Owned + Copy + Json> is Json
+pub Showing<Item: Key + Owned + Copy + Bytes<For>> is Bytes
+pub Learner<Item: Key + Owned + Copy + Json> is Json
+pub Learner<Item: Key + Owned + Copy + Bytes<For>> is Bytes
 
 // The position that was reported isn't in the list that was shown, which had `size` items.
 pub data NoSuchPosition { position: Int, size: Size }
@@ -81,6 +92,10 @@ pub fn Learner.record(edit self, showing: Showing<Item>, chosen: Int?) fails NoS
     counts.passed_over += 1
   }
 }
+
+// Drops what's known about an item that's gone for good, which frees its memory, or about one that
+// has changed, which gives it a fresh start.
+pub fn Learner.forget(edit self, item: Item) { @tallies.swap_remove(item) }
 
 // Returns how often an item has been chosen and passed over.
 pub fn Learner.tally(self, item: Item) -> Tally { @tallies.get(item) else Tally {} }

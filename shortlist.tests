@@ -129,3 +129,39 @@ test "people who share a learner each keep a familiar list, and learn from each 
   learner.record(ann, chosen: 0)
   expect learner.tally("a").chosen == 1
 }
+
+test "a forgotten item starts afresh" {
+  var learner = Learner<Text>.new(2)
+  learner.record(learner.show(letters), chosen: 1)
+  learner.forget("a")
+  expect learner.tally("a") == Tally {} and learner.tally("b") == Tally { chosen: 1 }
+}
+
+test "a learner and a showing carry on after being saved" {
+  var learner = Learner<Text>.new(3)
+  learner.record(learner.show(letters), chosen: 2)
+  showing = learner.show(letters)
+
+  var restored = json.decode<Learner<Text>>(json.encode(learner))
+  expect restored == learner
+  expect bytes.try_decode<Learner<Text>>(bytes.encode(learner)) == learner
+
+  restored.record(json.decode<Showing<Text>>(json.encode(showing)), chosen: 1)
+  learner.record(showing, chosen: 1)
+  expect restored.show(letters) == learner.show(letters)
+}
+
+// Users have files in this form, so it must stay readable.
+const saved = `{"size":2,"max_steps":1,"reports":1,"tallies":{"a":{"chosen":0,"passed_over":1},`
+  + `"b":{"chosen":1,"passed_over":0}},"last_shown":{"items":["a","b"]}}`
+
+test "the saved form doesn't change" {
+  var learner = Learner<Text>.new(2)
+  learner.record(learner.show(letters), chosen: 1)
+  expect json.encode(learner) == saved
+}
+
+test "damaged data is refused" {
+  expect json.try_decode<Showing<Text>>(`{"items":["a","b","a"]}`) is none
+  expect json.try_decode<Learner<Text>>(saved.replace(`"chosen":1`, `"chosen":-1`)) is none
+}
