@@ -1,0 +1,131 @@
+// Runs generated histories through the public calls, and holds each to the rules in NOTES.md.
+import shortlist { Learner, Pin, Showing }
+
+type Item = a | b | c | d | e | f | g
+type Position = Int where -1 <= it <= 5
+type Small = Int where 0 <= it <= 5
+
+// Eligibility and pins last until they're changed, so that many showings in a row share them.
+type Step =
+  | show
+  | toggle(Item)
+  | pin(Item, Position)
+  | unpin_all
+  | report(which: u8, chosen: Position?)
+  | show_and_report(chosen: Position?)
+
+// What people did: each item that they reached, and whether they chose it.
+type Diary { entries: List<(Item, Bool)> = [] }
+
+fn Diary.report(edit self, edit learner: Learner<Item>, showing: Showing<Item>, chosen: Int?) {
+  if chosen is some(position) and showing.items.get(position) is none {
+    before = copy learner
+    expect learner.record(showing, chosen) fails shortlist.NoSuchPosition { .. }
+    expect learner == before
+    return
+  }
+
+  learner.record(showing, chosen)
+  for item in showing.items[..chosen else showing.items.size] { @entries.push((item, false)) }
+  if chosen is some(position) { @entries.push((showing.items[position], true)) }
+}
+
+fn can_honor(pins: [Pin<Item>], eligible: [Item], size: Int) -> Bool {
+  pins.all(
+    pin => 0 <= pin.position < size
+      and (pin.position < eligible.size or not eligible.has(pin.item))
+      and pins.all(other => (other.item == pin.item) == (other.position == pin.position))
+  )
+}
+
+// Returns every row that's at most `steps` steps from this one.
+fn rows_within(start: [Item], steps: Int, unpinned: [Item]) -> Set<List<Item>> {
+  var rows = Set<List<Item>>()
+  rows.put(copy start)
+  for _ in 0..steps {
+    for row in rows.keys() {
+      for at in 1..row.size {
+        var traded = copy row
+        traded.swap(at - 1, at)
+        rows.put(traded)
+      }
+
+      for item in unpinned {
+        if not row.is_empty() and not row.has(item) { rows.put(row[..row.size - 1] + [item]) }
+      }
+    }
+  }
+
+  rows
+}
+
+// Shows a list and checks it, or returns none if it was rightly refused.
+fn checked_show(
+  edit learner: Learner<Item>,
+  previous: [Item],
+  eligible: [Item],
+  pins: [Pin<Item>],
+) -> Showing<Item>? {
+  if not can_honor(pins, eligible, learner.size) {
+    before = copy learner
+    expect learner.show(eligible, pins) fails _
+    expect learner == before
+    return none
+  }
+
+  showing = learner.show(eligible + eligible, pins)
+  list = showing.items
+  active = pins.filter(pin => eligible.has(pin.item))
+  expect list.size == min(learner.size, eligible.size)
+  expect list.all(item => eligible.has(item) and list.count(other => other == item) == 1)
+  expect active.all(pin => list[pin.position] == pin.item)
+
+  unpinned = eligible.filter(item => not active.any(pin => pin.item == item))
+  was = previous.filter(item => unpinned.has(item))
+  now = list.filter(item => unpinned.has(item))
+  is_forced = previous.size != list.size
+    or previous.any(item => not eligible.has(item))
+    or active.any(pin => previous[pin.position] != pin.item)
+  if not is_forced {
+    expect rows_within(was, learner.max_steps, unpinned).has(now)
+  }
+
+  // A first list is the best one, and so is one that could have moved but didn't.
+  if previous.is_empty() or (list == previous and learner.max_steps > 0) {
+    best = unpinned.map(item => learner.optimistic_appeal(item)).sorted().reversed()
+    expect now.map(item => learner.optimistic_appeal(item)) == best[..now.size]
+  }
+
+  showing
+}
+
+test "every history keeps the rules" (size: Small, limit: Small, steps: List<Step>) {
+  var learner = Learner<Item>.new(size, max_steps: limit % 4), diary = Diary {}
+  var eligible: List<Item> = copy Item.all, pins = List<Pin<Item>>()
+  var showings = List<Showing<Item>>()
+  for step in steps {
+    match step {
+      :toggle(item) => if eligible.find(item) is some(at) {
+        _ = eligible.remove(at)
+      } else {
+        eligible.push(item)
+      }
+      :pin(item, position) => pins = pins.last_items(2) + [Pin { item, position }]
+      :unpin_all => pins.clear()
+      :report(which, chosen) => if not showings.is_empty() {
+        diary.report(edit learner, showings[Int(which) % showings.size], chosen)
+      }
+      :show | :show_and_report(_) => {
+        previous = showings.last()?.items else []
+        showing = checked_show(edit learner, previous, eligible, pins) else continue
+        if step is :show_and_report(chosen) { diary.report(edit learner, showing, chosen) }
+        showings.push(showing)
+      }
+    }
+
+    for item in Item.all {
+      expect learner.tally(item).chosen == diary.entries.count(entry => entry == (item, true))
+      expect learner.tally(item).passed_over == diary.entries.count(entry => entry == (item, false))
+    }
+  }
+}
