@@ -1,7 +1,8 @@
 // Makes the next list from the previous one.
 
 import ./order
-import ./pinning { BadPin, Pin }
+import ./pinning { BadPin, Pin, has_no_repeats, open_above }
+import ./rules
 
 // Starts from the previous list, makes the changes that eligibility and pins force, and then takes
 // up to `max_steps` steps toward the best order.
@@ -13,17 +14,46 @@ pub fn next_list<Item: Key + Owned + Copy>(
   max_steps: Size,
   score: fn(Item) -> F64,
 ) -> List<Item> fails BadPin {
+  proved require rules.is_distinct(previous)
+  claim fails == not rules.can_honor(pins, eligible, size)
+  claim if succeeds { rules.is_sound(result, eligible, pins, size) }
+
   candidates = Set.of(eligible)
   places = pinning.reserve(pins, candidates, size)
   unpinned = candidates.filter(item => not places.has(item))
 
   // From here until the last line, only the open places count.
   kept = carry_over(previous, unpinned, places)
-  others = order.best(unpinned.keys().filter(item => not kept.has(item)), kept.size, score)
-  var row = pinning.fill(kept, others)
-  row.extend(others[kept.count(place => place is none)..])
+  var row = starting_row(kept, unpinned, score)
   order.improve(edit row, kept.size, max_steps, score)
+  prove every item in row { eligible.has(item) and not places.has(item) }
   pinning.fill(places, row)
+}
+
+// Fills the gaps between the kept items with the best of the others, and lines up enough behind
+// them to replace them all.
+fn starting_row<Item: Key + Owned + Copy>(
+  kept: [Item?],
+  unpinned: Set<Item>,
+  score: fn(Item) -> F64,
+) -> List<Item> {
+  proved require has_no_repeats(kept)
+  claim result.size >= kept.size and rules.is_distinct(result)
+  claim every item in result { kept.has(item) or unpinned.has(item) }
+  claim every at, place in kept {
+    if place is some(item) { result[at] == item }
+  }
+
+  others = unpinned.filter(item => not kept.has(item)).keys()
+  prove rules.is_distinct(others)
+  ranked = order.best(others, kept.size, score)
+  gaps = kept.count(place => place is none)
+  prove gaps == open_above(kept, kept.size)
+  prove every item in ranked { unpinned.has(item) and not kept.has(item) }
+  var row = pinning.fill(kept, ranked)
+  prove every item in ranked[gaps..] { not row.has(item) }
+  row.extend(ranked[gaps..])
+  row
 }
 
 // Returns, for each open place, the previous item that starts there, if any. Items keep their
@@ -34,14 +64,34 @@ fn carry_over<Item: Key + Owned + Copy>(
   unpinned: Set<Item>,
   places: [Item?],
 ) -> List<Item?> {
+  proved require rules.is_distinct(previous)
+  claim result.size == open_above(places, places.size) and has_no_repeats(result)
+  claim every place in result {
+    if place is some(item) { unpinned.has(item) }
+  }
+
   var staying = List<Int>()
   for position, item in previous {
+    invariant every at in staying { 0 <= at < position and unpinned.has(previous[at]) }
+    invariant every i in 0..staying.size {
+      every j in 0..i { staying[j] < staying[i] }
+    }
+
     if unpinned.has(item) { staying.push(position) }
   }
 
   open = places.count(place => place is none)
   var kept = List<Item?>(), next = 0
   for position, place in places {
+    invariant kept.size == open_above(places, position) and 0 <= next <= staying.size
+    invariant has_no_repeats(kept)
+    invariant every slot in kept {
+      if slot is some(item) {
+        unpinned.has(item)
+          and every later in next..staying.size { previous[staying[later]] != item }
+      }
+    }
+
     if place is not none { continue }
     must_close_up = staying.size - next >= open - kept.size
     if next < staying.size and (staying[next] <= position or must_close_up) {

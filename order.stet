@@ -1,11 +1,17 @@
 // Decides the order of a list, from a score for each item.
 
+import ./rules
+
 // Returns the `count` items that score highest, best first. Items that tie keep their order.
 pub fn best<Item: Key + Owned + Copy>(
   items: [Item],
   count: Size,
   score: fn(Item) -> F64,
 ) -> List<Item> {
+  claim result.size == min(count, items.size)
+  claim every item in result { items.has(item) }
+  claim if rules.is_distinct(items) { rules.is_distinct(result) }
+
   var ranked = copy items
   ranked.sort_by(item => -score(item))
   ranked.truncate(count)
@@ -22,6 +28,9 @@ pub fn improve<Item: Key + Owned + Copy>(
   score: fn(Item) -> F64,
 ) {
   require shown <= row.size
+  claim row.size == old row.size and is_permutation(row, old row)
+  claim if rules.is_distinct(old row) { rules.is_distinct(row) }
+  claim every item in row { (old row).has(item) }
 
   for _ in 0..max_steps {
     (upper, lower) = best_step(row.map(item => score(item)), shown) else return
@@ -32,6 +41,9 @@ pub fn improve<Item: Key + Owned + Copy>(
 // Returns the two positions to swap, or none if no step would raise a better item.
 fn best_step(scores: [F64], shown: Size) -> (Int, Int)? {
   require shown <= scores.size
+  claim if result is some((upper, lower)) {
+    0 <= upper < lower < scores.size and upper == min(lower, shown) - 1
+  }
 
   var step: (Int, Int)? = none, most_gain = 0.0
   for lower in 1..scores.size {

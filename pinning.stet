@@ -1,5 +1,7 @@
 // Sets places aside for pinned items, and fills the rest.
 
+import ./rules
+
 // Keeps an item at a position, counted from 0, whenever it's eligible.
 pub data Pin<Item: Key + Owned + Copy> { item: Item, position: Int }
 
@@ -23,6 +25,8 @@ pub BadPin is Shown {
 
 // Refuses pins that are wrong whatever is eligible, so that the mistake shows on the first call.
 pub fn check<Item: Key + Owned + Copy>(pins: [Pin<Item>], size: Size) fails BadPin {
+  claim fails == not rules.are_consistent(pins, size)
+
   for at, pin in pins {
     if not (0 <= pin.position < size) { fail :outside_list(pin.position, size) }
     for earlier in pins[..at] {
@@ -44,6 +48,27 @@ pub fn reserve<Item: Key + Owned + Copy>(
   eligible: Set<Item>,
   size: Size,
 ) -> List<Item?> fails BadPin {
+  claim fails
+    == not (rules.are_consistent(pins, size)
+      and every pin in pins { pin.position < eligible.size or not eligible.has(pin.item) })
+  claim if succeeds {
+    result.size == min(size, eligible.size) and has_no_repeats(result)
+  }
+
+  claim if succeeds {
+    every pin in pins {
+      if eligible.has(pin.item) { result[pin.position] == pin.item }
+    }
+  }
+
+  claim if succeeds {
+    every position, place in result {
+      if place is some(item) {
+        eligible.has(item) and any pin in pins { pin.position == position and pin.item == item }
+      }
+    }
+  }
+
   check(pins, size)
 
   var places = List<Item?>.filled(min(size, eligible.size), none)
@@ -58,8 +83,31 @@ pub fn reserve<Item: Key + Owned + Copy>(
 
 // Puts the items in the open places, from the top. There must be enough of them.
 pub fn fill<Item: Key + Owned + Copy>(places: [Item?], items: [Item]) -> List<Item> {
+  claim result.size == places.size
+  claim open_above(places, places.size) <= items.size
+  claim every position, place in places {
+    if place is some(item) {
+      result[position] == item
+    } else {
+      open_above(places, position) < open_above(places, places.size)
+        and result[position] == items[open_above(places, position)]
+    }
+  }
+
+  claim every item in result {
+    places.has(item) or items[..open_above(places, places.size)].has(item)
+  }
+
+  claim if has_no_repeats(places)
+      and rules.is_distinct(items)
+      and every item in items { not places.has(item) } {
+    rules.is_distinct(result)
+  }
+
   var list = List<Item>(), used = 0
-  for place in places {
+  for position, place in places {
+    invariant used == open_above(places, position)
+
     if place is some(pinned) {
       list.push(pinned)
     } else {
@@ -69,4 +117,26 @@ pub fn fill<Item: Key + Owned + Copy>(places: [Item?], items: [Item]) -> List<It
   }
 
   list
+}
+
+// How many of the places above a position are open.
+pub spec fn open_above<Item: Exact>(places: [Item?], position: Int) -> Int {
+  claim result >= 0
+
+  if position <= 0 { return 0 }
+  open_above(places, position - 1) + Int(position <= places.size and places[position - 1] is none)
+}
+
+pub proof fn open_places_add_up<Item: Exact>(places: [Item?], upper: Int, lower: Int) {
+  about open_above(places, upper), open_above(places, lower)
+  claim if upper <= lower { open_above(places, upper) <= open_above(places, lower) }
+  claim if 0 <= upper < lower and upper < places.size and places[upper] is none {
+    open_above(places, upper) < open_above(places, lower)
+  }
+}
+
+pub spec fn has_no_repeats<Item: Exact>(places: [Item?]) -> Bool {
+  every i in 0..places.size {
+    every j in 0..i { places[i] is none or places[i] != places[j] }
+  }
 }

@@ -9,6 +9,7 @@ import bytes { Bytes }
 import json { Json }
 import ./arrange
 import ./pinning
+import ./rules
 import ./tally
 
 pub type BadPin = pinning.BadPin
@@ -17,9 +18,18 @@ pub type Tally = tally.Tally
 
 // A list as it was shown. Keep it until you know what was chosen, and then give it to `record`.
 pub type Showing<Item: Key + Owned + Copy> { pub readonly items: List<Item> }
-  claim every i in 0..@items.size {
-    every j in 0..i { @items[i] != @items[j] }
+  claim rules.is_distinct(@items)
+
+// A showing is saved as its list. That may come back from a stranger, so it's checked in one pass.
+pub Showing<Item: Key + Owned + Copy> is StandIn {
+  fn stand_in(self) -> List<Item> { copy @items }
+
+  rejection = "must not have an item twice"
+
+  fn from_stand_in(take items: List<Item>) -> Showing<Item>? {
+    if Set.of(items).size == items.size { Showing { items } } else { none }
   }
+}
 
 pub type Learner<Item: Key + Owned + Copy> {
   pub readonly size: Size,
@@ -55,8 +65,16 @@ pub fn Learner.new(size: Size, max_steps: Size = 1) -> Learner<Item> {
 // items that look equally good, those that come first in `eligible` go first.
 pub fn Learner.show(edit self, eligible: [Item], pins: [Pin<Item>] = []) -> Showing<Item>
     fails BadPin {
-  @last_shown = @show_after(@last_shown, eligible, pins)
-  @last_shown
+  claim fails == not rules.can_honor(pins, eligible, @size)
+  claim if succeeds { rules.is_sound(result.items, eligible, pins, @size) }
+  claim identical(
+    self,
+    if succeeds { Learner { ..old self, last_shown: result } } else { old self },
+  )
+
+  showing = @show_after(copy @last_shown, eligible, pins)
+  @last_shown = showing
+  showing
 }
 
 // Like `show`, but stays close to the showing that you pass, and remembers nothing. Use it when
@@ -68,6 +86,9 @@ pub fn Learner.show_after(
   eligible: [Item],
   pins: [Pin<Item>] = [],
 ) -> Showing<Item> fails BadPin {
+  claim fails == not rules.can_honor(pins, eligible, @size)
+  claim if succeeds { rules.is_sound(result.items, eligible, pins, @size) }
+
   before = previous?.items else []
   items =
     arrange.next_list(before, eligible, pins, @size, @max_steps, item => @optimistic_appeal(item))
@@ -77,12 +98,44 @@ pub fn Learner.show_after(
 // Learns from the position that was chosen in a showing, or from `none` if the person read it all
 // and chose nothing. Showings can be reported late, in any order or never, but each call counts.
 pub fn Learner.record(edit self, showing: Showing<Item>, chosen: Int?) fails NoSuchPosition {
+  spec passed = chosen else showing.items.size
+
+  claim fails == (chosen is some(position) and not (0 <= position < showing.items.size))
+  claim if fails { identical(self, old self) }
+  claim if succeeds {
+    identical(self, Learner { ..old self, reports: @reports, tallies: @tallies })
+      and @reports == old @reports + 1
+  }
+
+  // The items above the choice are passed over once, and the chosen one is credited once.
+  claim if succeeds {
+    every position, item in showing.items {
+      @tally(item).passed_over == (old self).tally(item).passed_over + Int(position < passed)
+        and @tally(item).chosen == (old self).tally(item).chosen + Int(position == passed)
+    }
+  }
+
+  // Nothing is held for or against an item that was below the choice, or wasn't shown.
+  claim every position, item in showing.items {
+    if position > passed { @tally(item) == (old self).tally(item) }
+  }
+
+  claim every item: Item {
+    showing.items.has(item) or @tally(item) == (old self).tally(item)
+  }
+
   if chosen is some(position) and not (0 <= position < showing.items.size) {
     fail NoSuchPosition { position, size: showing.items.size }
   }
 
   @reports += 1
   for position, item in showing.items {
+    invariant position <= passed
+    invariant every at, other in showing.items {
+      @tally(other).chosen == (old self).tally(other).chosen
+        and @tally(other).passed_over == (old self).tally(other).passed_over + Int(at < position)
+    }
+
     edit counts = @tallies.get_or_insert(item, Tally {})
     if chosen == position {
       counts.chosen += 1
@@ -95,7 +148,12 @@ pub fn Learner.record(edit self, showing: Showing<Item>, chosen: Int?) fails NoS
 
 // Drops what's known about an item that's gone for good, which frees its memory, or about one that
 // has changed, which gives it a fresh start.
-pub fn Learner.forget(edit self, item: Item) { @tallies.swap_remove(item) }
+pub fn Learner.forget(edit self, item: Item) {
+  claim @tally(item) == Tally {}
+  claim every other: Item { other == item or @tally(other) == (old self).tally(other) }
+
+  @tallies.swap_remove(item)
+}
 
 // Returns how often an item has been chosen and passed over.
 pub fn Learner.tally(self, item: Item) -> Tally { @tallies.get(item) else Tally {} }

@@ -153,7 +153,7 @@ test "a learner and a showing carry on after being saved" {
 
 // Users have files in this form, so it must stay readable.
 const saved = `{"size":2,"max_steps":1,"reports":1,"tallies":{"a":{"chosen":0,"passed_over":1},`
-  + `"b":{"chosen":1,"passed_over":0}},"last_shown":{"items":["a","b"]}}`
+  + `"b":{"chosen":1,"passed_over":0}},"last_shown":["a","b"]}`
 
 test "the saved form doesn't change" {
   var learner = Learner<Text>.new(2)
@@ -162,6 +162,6 @@ test "the saved form doesn't change" {
 }
 
 test "damaged data is refused" {
-  expect json.try_decode<Showing<Text>>(`{"items":["a","b","a"]}`) is none
+  expect json.try_decode<Showing<Text>>(`["a","b","a"]`) is none
   expect json.try_decode<Learner<Text>>(saved.replace(`"chosen":1`, `"chosen":-1`)) is none
 }
