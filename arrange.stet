@@ -1,5 +1,7 @@
 // Makes the next list from the previous one.
 
+part arrange_proofs
+
 import ./order
 import ./pinning { BadPin, Pin, has_no_repeats, open_above }
 import ./rules
@@ -17,17 +19,34 @@ pub fn next_list<Item: Key + Owned + Copy>(
   proved require rules.is_distinct(previous)
   claim fails == not rules.can_honor(pins, eligible, size)
   claim if succeeds { rules.is_sound(result, eligible, pins, size) }
+  claim if succeeds {
+    rules.is_familiar(previous, result, eligible, pins, max_steps)
+  }
 
   candidates = Set.of(eligible)
   places = pinning.reserve(pins, candidates, size)
   unpinned = candidates.filter(item => not places.has(item))
 
-  // From here until the last line, only the open places count.
+  // From here until the pins are put back, only the open places count.
   kept = carry_over(previous, unpinned, places)
   var row = starting_row(kept, unpinned, score)
+  spec start = row
   order.improve(edit row, kept.size, max_steps, score)
   prove every item in row { eligible.has(item) and not places.has(item) }
-  pinning.fill(places, row)
+  list = pinning.fill(places, row)
+
+  prove if rules.is_unforced(previous, list, eligible, pins) {
+    rules.is_familiar(previous, list, eligible, pins, max_steps)
+  } by {
+    old_pins_leave_room(previous, eligible, pins, places, unpinned)
+    prove every at, item in previous {
+      if unpinned.has(item) { start[open_above(places, at)] == item }
+    }
+
+    limit_carries_to_list(previous, list, eligible, pins, places, start, row, max_steps)
+  }
+
+  list
 }
 
 // Fills the gaps between the kept items with the best of the others, and lines up enough behind
@@ -70,6 +89,13 @@ fn carry_over<Item: Key + Owned + Copy>(
     if place is some(item) { unpinned.has(item) }
   }
 
+  claim if has_room(previous, unpinned, places) {
+    every at, item in previous {
+      if unpinned.has(item) { result[open_above(places, at)] == item }
+    }
+  }
+
+  spec is_roomy = has_room(previous, unpinned, places)
   var staying = List<Int>()
   for position, item in previous {
     invariant every at in staying { 0 <= at < position and unpinned.has(previous[at]) }
@@ -77,14 +103,35 @@ fn carry_over<Item: Key + Owned + Copy>(
       every j in 0..i { staying[j] < staying[i] }
     }
 
+    invariant every at in 0..position {
+      if unpinned.has(previous[at]) { staying.has(at) }
+    }
+
+    invariant if is_roomy {
+      every i, at in staying {
+        staying.size - i <= open_above(places, position) - open_above(places, at)
+      }
+    }
+
     if unpinned.has(item) { staying.push(position) }
   }
 
   open = places.count(place => place is none)
+  prove open == open_above(places, places.size)
   var kept = List<Item?>(), next = 0
   for position, place in places {
     invariant kept.size == open_above(places, position) and 0 <= next <= staying.size
     invariant has_no_repeats(kept)
+    invariant if is_roomy {
+      every i, at in staying {
+        if i < next {
+          at < position and kept[open_above(places, at)] == previous[at]
+        } else {
+          at >= position
+        }
+      }
+    }
+
     invariant every slot in kept {
       if slot is some(item) {
         unpinned.has(item)

@@ -31,10 +31,18 @@ pub fn improve<Item: Key + Owned + Copy>(
   claim row.size == old row.size and is_permutation(row, old row)
   claim if rules.is_distinct(old row) { rules.is_distinct(row) }
   claim every item in row { (old row).has(item) }
+  claim if rules.is_distinct(old row) { is_within(old row, row, shown, max_steps) }
+  claim differences(old row, row, shown) <= 2 * max_steps
 
-  for _ in 0..max_steps {
+  proof no_differences_from_itself(row, shown)
+  for steps in 0..max_steps {
+    invariant if rules.is_distinct(old row) { is_within(old row, row, shown, steps) }
+    invariant differences(old row, row, shown) <= 2 * steps
+
     (upper, lower) = best_step(row.map(item => score(item)), shown) else return
+    spec before = row
     row.swap(upper, lower)
+    proof a_swap_changes_two(old row, before, row, upper, lower, shown)
   }
 }
 
@@ -55,4 +63,45 @@ fn best_step(scores: [F64], shown: Size) -> (Int, Int)? {
   }
 
   step
+}
+
+// No item has moved by more than `limit` places. All that are waiting count as just below the list.
+pub spec fn is_within<Item: Exact>(before: [Item], after: [Item], shown: Int, limit: Int) -> Bool {
+  every from in 0..before.size {
+    every to in 0..after.size {
+      if before[from] == after[to] { -limit <= min(to, shown) - min(from, shown) <= limit }
+    }
+  }
+}
+
+// How many of the first `count` positions hold different items.
+pub spec fn differences<Item: Exact>(a: [Item], b: [Item], count: Int) -> Int {
+  claim result >= 0
+
+  if count <= 0 { return 0 }
+  differences(a, b, count - 1)
+    + Int(count <= a.size and count <= b.size and a[count - 1] != b[count - 1])
+}
+
+proof fn no_differences_from_itself<Item: Exact>(a: [Item], count: Int) {
+  claim differences(a, a, count) == 0
+}
+
+proof fn a_swap_changes_two<Item: Exact>(
+  start: [Item],
+  before: [Item],
+  after: [Item],
+  upper: Int,
+  lower: Int,
+  count: Int,
+) {
+  require before.size == after.size and 0 <= upper < lower
+  require every at in 0..after.size { at == upper or at == lower or after[at] == before[at] }
+  claim differences(start, after, count)
+    <= differences(start, before, count) + Int(upper < count) + Int(lower < count)
+}
+
+pub proof fn differences_add_up<Item: Exact>(a: [Item], b: [Item], fewer: Int, more: Int) {
+  require fewer <= more
+  claim differences(a, b, fewer) <= differences(a, b, more)
 }

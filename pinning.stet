@@ -98,6 +98,7 @@ pub fn fill<Item: Key + Owned + Copy>(places: [Item?], items: [Item]) -> List<It
     places.has(item) or items[..open_above(places, places.size)].has(item)
   }
 
+  claim every at in 0..open_above(places, places.size) { result.has(items[at]) }
   claim if has_no_repeats(places)
       and rules.is_distinct(items)
       and every item in items { not places.has(item) } {

@@ -42,3 +42,75 @@ pub spec fn can_honor<Item: Key + Owned + Copy>(
     if eligible.has(pin.item) { pin.position < Set.of(eligible).size }
   }
 }
+
+// Neither eligibility nor pins force an item to move: the list doesn't get shorter, and each pin
+// that applies was already in its place. Items may still have come or gone.
+pub spec fn is_unforced<Item: Key + Owned + Copy>(
+  before: [Item],
+  after: [Item],
+  eligible: [Item],
+  pins: [Pin<Item>],
+) -> Bool {
+  before.size <= after.size and every pin in pins {
+    if eligible.has(pin.item) { before.get(pin.position) == pin.item }
+  }
+}
+
+// No item that's still eligible has moved by more than `limit` places, not counting pinned ones.
+// Being off the list counts as being just below its end.
+pub spec fn each_stays_near<Item: Key + Owned + Copy>(
+  before: [Item],
+  after: [Item],
+  eligible: [Item],
+  pins: [Pin<Item>],
+  limit: Int,
+) -> Bool {
+  every from, item in before {
+    if eligible.has(item) {
+      -limit
+        <= unpinned_above(after.find(item) else after.size, eligible, pins)
+          - unpinned_above(from, eligible, pins)
+        <= limit
+    }
+  }
+}
+
+pub spec fn unpinned_above<Item: Key + Owned + Copy>(
+  position: Int,
+  eligible: [Item],
+  pins: [Pin<Item>],
+) -> Int {
+  if position <= 0 { return 0 }
+  is_pinned = any pin in pins { pin.position == position - 1 and eligible.has(pin.item) }
+  unpinned_above(position - 1, eligible, pins) + Int(not is_pinned)
+}
+
+// How many of the first `count` items are still eligible, but no longer where they were.
+pub spec fn displaced<Item: Exact>(
+  before: [Item],
+  after: [Item],
+  eligible: [Item],
+  count: Int,
+) -> Int {
+  if count <= 0 { return 0 }
+  has_moved = count <= before.size
+    and eligible.has(before[count - 1])
+    and (count > after.size or after[count - 1] != before[count - 1])
+  displaced(before, after, eligible, count - 1) + Int(has_moved)
+}
+
+// The whole of the limit on movement.
+pub spec fn is_familiar<Item: Key + Owned + Copy>(
+  before: [Item],
+  after: [Item],
+  eligible: [Item],
+  pins: [Pin<Item>],
+  max_steps: Int,
+) -> Bool {
+  if is_unforced(before, after, eligible, pins) {
+    each_stays_near(before, after, eligible, pins, max_steps)
+      and displaced(before, after, eligible, before.size) <= 2 * max_steps
+  } else {
+    true
+  }
+}

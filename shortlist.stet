@@ -67,6 +67,10 @@ pub fn Learner.show(edit self, eligible: [Item], pins: [Pin<Item>] = []) -> Show
     fails BadPin {
   claim fails == not rules.can_honor(pins, eligible, @size)
   claim if succeeds { rules.is_sound(result.items, eligible, pins, @size) }
+  claim if succeeds {
+    rules.is_familiar(old @last_shown.items, result.items, eligible, pins, @max_steps)
+  }
+
   claim identical(
     self,
     if succeeds { Learner { ..old self, last_shown: result } } else { old self },
@@ -88,6 +92,9 @@ pub fn Learner.show_after(
 ) -> Showing<Item> fails BadPin {
   claim fails == not rules.can_honor(pins, eligible, @size)
   claim if succeeds { rules.is_sound(result.items, eligible, pins, @size) }
+  claim if succeeds and previous is some(seen) {
+    rules.is_familiar(seen.items, result.items, eligible, pins, @max_steps)
+  }
 
   before = previous?.items else []
   items =
