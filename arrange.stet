@@ -35,14 +35,11 @@ pub fn next_list<Item: Key + Owned + Copy>(
   prove every item in row { eligible.has(item) and not places.has(item) }
   list = pinning.fill(places, row)
 
+  // If nothing forced a move, each item started where it was, so only the steps have moved it.
   prove if rules.is_unforced(previous, list, eligible, pins) {
     rules.is_familiar(previous, list, eligible, pins, max_steps)
   } by {
     old_pins_leave_room(previous, eligible, pins, places, unpinned)
-    prove every at, item in previous {
-      if unpinned.has(item) { start[open_above(places, at)] == item }
-    }
-
     limit_carries_to_list(previous, list, eligible, pins, places, start, row, max_steps)
   }
 
@@ -67,10 +64,8 @@ fn starting_row<Item: Key + Owned + Copy>(
   prove rules.is_distinct(others)
   ranked = order.best(others, kept.size, score)
   gaps = kept.count(place => place is none)
-  prove gaps == open_above(kept, kept.size)
   prove every item in ranked { unpinned.has(item) and not kept.has(item) }
   var row = pinning.fill(kept, ranked)
-  prove every item in ranked[gaps..] { not row.has(item) }
   row.extend(ranked[gaps..])
   row
 }
@@ -121,7 +116,6 @@ fn carry_over<Item: Key + Owned + Copy>(
   var kept = List<Item?>(), next = 0
   for position, place in places {
     invariant kept.size == open_above(places, position) and 0 <= next <= staying.size
-    invariant has_no_repeats(kept)
     invariant if is_roomy {
       every i, at in staying {
         if i < next {

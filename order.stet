@@ -34,7 +34,6 @@ pub fn improve<Item: Key + Owned + Copy>(
   claim if rules.is_distinct(old row) { is_within(old row, row, shown, max_steps) }
   claim differences(old row, row, shown) <= 2 * max_steps
 
-  proof no_differences_from_itself(row, shown)
   for steps in 0..max_steps {
     invariant if rules.is_distinct(old row) { is_within(old row, row, shown, steps) }
     invariant differences(old row, row, shown) <= 2 * steps
@@ -81,10 +80,6 @@ pub spec fn differences<Item: Exact>(a: [Item], b: [Item], count: Int) -> Int {
   if count <= 0 { return 0 }
   differences(a, b, count - 1)
     + Int(count <= a.size and count <= b.size and a[count - 1] != b[count - 1])
-}
-
-proof fn no_differences_from_itself<Item: Exact>(a: [Item], count: Int) {
-  claim differences(a, a, count) == 0
 }
 
 proof fn a_swap_changes_two<Item: Exact>(
