@@ -20,3 +20,17 @@
 6. The list never moves further between showings than the limit allows, unless eligibility or pins
    force it to.
 7. A call that's refused changes nothing.
+
+## Other rules
+- An item that's listed twice as eligible counts once, and so does a pin that's given twice.
+- A tie never moves an item that's on the list. Among new items that tie, the one that's first in the
+  eligible items goes first.
+- Of the steps that a list could take, it takes the one with the largest gap in estimates.
+- A list is only held close to the one just before it. So a first list, or one that follows an empty
+  list, is in the best order at once.
+- When a new pin leaves no room for all the previous items, the lowest ones leave.
+- A pin that's outside the list, or that disagrees with another, is refused even if its item isn't
+  eligible.
+- A pinned item is credited and passed over like any other.
+- An item keeps its tally while it's ineligible. A forgotten item gets a new one if an earlier showing
+  of it is then reported.

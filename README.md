@@ -1,2 +1,84 @@
 # shortlist
-Learns which few items to show, and in what order, from the position that a person picks.
+A Stet package that learns which few items to show, and in what order, from the position that a
+person picks. It suits suggestion menus and help panels, which people read from the top until
+something suits. Items above the choice count as passed over, and those below it as unseen. Items are
+ranked by an optimistic estimate of their appeal, so little-known ones get a try. The list honors
+pins, and moves only a little at a time.
+
+Add it to your project with `stet add PATH_TO_THIS_FOLDER local/shortlist`.
+
+```stet
+import local/shortlist { Learner, Pin }
+
+fn main() {
+  var learner = Learner<Text>.new(size: 3)
+  eligible: List<Text> = ["Billing", "Shipping", "Returns", "Contact us"]
+  pins = [Pin<Text> { item: "Contact us", position: 2 }]
+
+  showing = learner.show(eligible, pins)
+  Console.print(showing.items.join(", "))  // Billing, Shipping, Contact us
+
+  // Positions count from 0. If they read the list and chose nothing, pass `none`.
+  learner.record(showing, chosen: 1)
+  Console.print(learner.show(eligible, pins).items.join(", "))  // Shipping, Billing, Contact us
+}
+```
+
+demo/main.stet is a help panel that learns from 3,000 simulated visitors.
+
+## Calls
+An item can be anything that can be a Map's key, such as a Text, an Int or a variant of your own. The
+package reads no clock, file or random numbers, so the same calls always give the same lists.
+
+| Call | What it does |
+|-|-|
+| `Learner<Item>.new(size, max_steps = 1)` | Makes a learner whose lists have up to `size` items. |
+| `show(eligible, pins = [])` | Returns the next `Showing`, whose `items` stay close to the last one's. |
+| `show_after(previous, eligible, pins = [])` | The same, for people who share a learner. Pass the last showing that this person saw, or `none`. |
+| `record(showing, chosen)` | Learns from the position that was chosen, or from `none`. It fails with `NoSuchPosition` if that showing had no such position. |
+| `tally(item)` | Says how often an item was `chosen` and `passed_over`. |
+| `optimistic_appeal(item)` | Returns the number that an item is ranked by, from 0 to 1. |
+| `forget(item)` | Drops what's known about an item. |
+
+**Feedback.** Keep each showing until you know the choice. You can report it late, out of order or
+never. Report it only once, since every call counts, and not at all if the list went unread.
+
+**Ranking.** An item's estimate is the top of the Wilson score interval for its chance of being
+chosen once it's reached, with z² = ln(reports + 2). So an item that nobody has reached scores 1, and
+one that had an unlucky start is tried again later. Old feedback counts as much as new.
+
+**Movement.** A list takes up to `max_steps` steps between showings. In a step, two neighbors trade
+places, or the last item gives way to a new one. Pinned places are stepped over. Some changes can't
+wait, and use no steps: an item that's no longer eligible is replaced where it stood, a new pin pushes
+items aside, and a shorter list closes up.
+
+**Pins.** A pin applies only while its item is eligible. `show` fails with a `BadPin` if a pin is
+outside the list, if two pins disagree, or if too few items are eligible to reach a pin's place. So to
+keep an eligible item last in a list that may run short, pin it at `min(size, number eligible) - 1`.
+
+**Saving.** `Learner` and `Showing` can be written as JSON or bytes, if their items can, as in
+`json.encode(learner)` and `json.decode<Learner<Text>>(text)`. A showing isn't signed, so keep it on
+your server if its viewer might forge one.
+
+**Speed.** A `show` sorts the eligible items. On one core, that took 6 µs for 20 of them, 0.15 ms for
+1,000 and 0.4 s for a million.
+
+## What's proved
+These hold for every call that returns. They're checked here for Text items.
+- Recording a choice adds one to the chosen item's `chosen`, and one to `passed_over` for each item
+  above it in the showing that you pass, whatever has been shown since. No other tally changes, so
+  items below the choice are never credited or penalized.
+- A list holds only eligible items, each at most once, with each eligible pinned item in its place. It
+  has `size` items, or all that are eligible if there are fewer.
+- Unless the list gets shorter or a pin is new, no item that's still eligible moves more than
+  `max_steps` unpinned places, where being off the list counts as just below its end. At most
+  2 × `max_steps` of those items move at all.
+- `show`, `show_after` and `record` fail exactly for the reasons above, and then change nothing.
+
+## What's only tested
+- The estimate, that lists move toward the best order, and that they settle on the best items for
+  simulated people.
+- That a list moves by exactly the kinds of step above, and where items go when a change is forced.
+- Saving and loading.
+
+Three indexes, and the counters' overflow, are checked at run time.

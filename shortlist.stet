@@ -156,7 +156,7 @@ pub fn Learner.record(edit self, showing: Showing<Item>, chosen: Int?) fails NoS
 // Drops what's known about an item that's gone for good, which frees its memory, or about one that
 // has changed, which gives it a fresh start.
 pub fn Learner.forget(edit self, item: Item) {
-  claim @tally(item) == Tally {}
+  claim @tally(item) == Tally {} and identical(self, Learner { ..old self, tallies: @tallies })
   claim every other: Item { other == item or @tally(other) == (old self).tally(other) }
 
   @tallies.swap_remove(item)

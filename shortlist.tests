@@ -165,3 +165,14 @@ test "damaged data is refused" {
   expect json.try_decode<Showing<Text>>(`["a","b","a"]`) is none
   expect json.try_decode<Learner<Text>>(saved.replace(`"chosen":1`, `"chosen":-1`)) is none
 }
+
+test "the README's example" {
+  var learner = Learner<Text>.new(size: 3)
+  eligible: List<Text> = ["Billing", "Shipping", "Returns", "Contact us"]
+  pins = [pin("Contact us", 2)]
+  showing = learner.show(eligible, pins)
+  expect showing.items == ["Billing", "Shipping", "Contact us"]
+
+  learner.record(showing, chosen: 1)
+  expect learner.show(eligible, pins).items == ["Shipping", "Billing", "Contact us"]
+}
