@@ -58,7 +58,8 @@ keep an eligible item last in a list that may run short, pin it at `min(size, nu
 
 **Saving.** `Learner` and `Showing` can be written as JSON or bytes, if their items can, as in
 `json.encode(learner)` and `json.decode<Learner<Text>>(text)`. A showing isn't signed, so keep it on
-your server if its viewer might forge one.
+your server if its viewer might forge one. A count can't pass 2^56, which only damaged data comes
+near. `record` fails with `CountIsFull` if it would.
 
 **Speed.** A `show` sorts the eligible items. On one core, that took 6 µs for 20 of them, 0.15 ms for
 1,000 and 0.4 s for a million.
@@ -74,6 +75,7 @@ These hold for every call that returns. They're checked here for Text items.
   `max_steps` unpinned places, where being off the list counts as just below its end. At most
   2 × `max_steps` of those items move at all.
 - `show`, `show_after` and `record` fail exactly for the reasons above, and then change nothing.
+- `record` never panics, whatever counts were loaded.
 
 ## What's only tested
 - The estimate, that lists move toward the best order, and that they settle on the best items for
@@ -81,4 +83,4 @@ These hold for every call that returns. They're checked here for Text items.
 - That a list moves by exactly the kinds of step above, and where items go when a change is forced.
 - Saving and loading.
 
-Three indexes, and the counters' overflow, are checked at run time.
+Three indexes are checked at run time.

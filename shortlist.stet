@@ -54,6 +54,16 @@ NoSuchPosition is Shown {
   }
 }
 
+// The report would have taken a count past 2^56. No learner gets there by being used, so this one
+// was loaded from damaged data.
+pub data CountIsFull {}
+
+CountIsFull is Shown {
+  fn text(self) -> Text { "the learner has a count that's too large to add to" }
+}
+
+const max_count = 1 << 56  // The largest Size.
+
 // Makes a learner whose lists have up to `size` items, and move by up to `max_steps` steps from one
 // showing to the next. In a step, two neighbors trade places, or the last item gives way to a new
 // one. Pinned places are stepped over.
@@ -104,10 +114,13 @@ pub fn Learner.show_after(
 
 // Learns from the position that was chosen in a showing, or from `none` if the person read it all
 // and chose nothing. Showings can be reported late, in any order or never, but each call counts.
-pub fn Learner.record(edit self, showing: Showing<Item>, chosen: Int?) fails NoSuchPosition {
+pub fn Learner.record(edit self, showing: Showing<Item>, chosen: Int?)
+    fails NoSuchPosition | CountIsFull {
   spec passed = chosen else showing.items.size
+  spec is_outside = chosen is some(position) and not (0 <= position < showing.items.size)
 
-  claim fails == (chosen is some(position) and not (0 <= position < showing.items.size))
+  claim never panics
+  claim fails == (is_outside or not (old self).counts_would_fit(showing.items, passed))
   claim if fails { identical(self, old self) }
   claim if succeeds {
     identical(self, Learner { ..old self, reports: @reports, tallies: @tallies })
@@ -135,6 +148,8 @@ pub fn Learner.record(edit self, showing: Showing<Item>, chosen: Int?) fails NoS
     fail NoSuchPosition { position, size: showing.items.size }
   }
 
+  if not @can_count(showing.items, chosen else showing.items.size) { fail CountIsFull {} }
+
   @reports += 1
   for position, item in showing.items {
     invariant position <= passed
@@ -150,6 +165,28 @@ pub fn Learner.record(edit self, showing: Showing<Item>, chosen: Int?) fails NoS
     }
 
     counts.passed_over += 1
+  }
+}
+
+// Says whether there's room in each count that a report would add to.
+fn Learner.can_count(self, list: [Item], passed: Size) -> Bool {
+  claim result == @counts_would_fit(list, passed)
+
+  if @reports == max_count { return false }
+  for position, item in list {
+    invariant position <= passed
+
+    if position == passed { return @tally(item).chosen < max_count }
+    if @tally(item).passed_over == max_count { return false }
+  }
+
+  true
+}
+
+spec fn Learner.counts_would_fit(self, list: [Item], passed: Int) -> Bool {
+  @reports + 1 <= 1 << 56 and every position, item in list {
+    @tally(item).passed_over + Int(position < passed) <= 1 << 56
+      and @tally(item).chosen + Int(position == passed) <= 1 << 56
   }
 }
 

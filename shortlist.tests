@@ -166,6 +166,30 @@ test "damaged data is refused" {
   expect json.try_decode<Learner<Text>>(saved.replace(`"chosen":1`, `"chosen":-1`)) is none
 }
 
+// The saved learner above, with another count in place of a 1.
+fn saved_with(field: Str, count: Int) -> Learner<Text> {
+  json.decode<Learner<Text>>(saved.replace("\"{field}\":1", "\"{field}\":{count}"))
+}
+
+test "a report that would overflow a saved count is refused, and changes nothing" {
+  var learner = saved_with(each("reports", "chosen", "passed_over"), 72_057_594_037_927_935)
+  both = json.decode<Showing<Text>>(`["a","b"]`)
+  learner.record(both, chosen: 1)
+
+  var full = json.decode<Learner<Text>>(json.encode(learner))
+  expect full.record(both, chosen: 1) fails CountIsFull {}
+  expect full == learner
+  expect full.show(["a"]).items == ["a"]
+}
+
+test "a full count doesn't stop a report that leaves it alone" {
+  var learner = saved_with("passed_over", 72_057_594_037_927_936)
+  learner.record(json.decode<Showing<Text>>(`["b","a"]`), chosen: each(0, 1))
+  expect learner.reports == 2
+}
+
+expect "{CountIsFull {}}" == "the learner has a count that's too large to add to"
+
 test "the README's example" {
   var learner = Learner<Text>.new(size: 3)
   eligible: List<Text> = ["Billing", "Shipping", "Returns", "Contact us"]
