@@ -205,5 +205,7 @@ pub fn Learner.tally(self, item: Item) -> Tally { @tallies.get(item) else Tally 
 // Returns the number that an item is ranked by: the highest chance, from 0 to 1, that someone who
 // reaches it may plausibly have of choosing it.
 pub fn Learner.optimistic_appeal(self, item: Item) -> F64 {
+  claim result <= 1.0
+
   @tally(item).optimistic_appeal(@reports)
 }

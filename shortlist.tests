@@ -27,6 +27,13 @@ test "if nothing is chosen, the whole list was passed over" {
   expect learner.tally("c") == Tally {}
 }
 
+test "an item's estimate comes from its own tally, and widens with every report" {
+  var learner = Learner<Text>.new(2)
+  learner.record(learner.show(letters), chosen: 1)
+  for _ in 0..5 { learner.record(learner.show(["f"]), chosen: 0) }
+  expect learner.optimistic_appeal("a") == Tally { passed_over: 1 }.optimistic_appeal(reports: 6)
+}
+
 test "late feedback applies to the list that was shown" {
   var learner = Learner<Text>.new(2)
   early = learner.show(["a", "b"])

@@ -11,6 +11,9 @@ pub data Tally { chosen: Size = 0, passed_over: Size = 0 }
 // The interval widens slowly with `reports`, the number of showings that have been reported on, so
 // an item that had an unlucky start gets another try.
 pub fn Tally.optimistic_appeal(self, reports: Size) -> F64 {
+  claim result <= 1.0  // So it isn't NaN, and any two estimates can be compared.
+  claim if @passed_over == 0 { result == 1.0 }
+
   if @passed_over == 0 { return 1.0 }  // The formula gives this too, but for rounding.
 
   chosen = F64(@chosen)
@@ -18,5 +21,6 @@ pub fn Tally.optimistic_appeal(self, reports: Size) -> F64 {
   z_squared = F64(reports + 2).ln()
   variance = chosen * F64(@passed_over) / reached
   margin = (z_squared * (variance + z_squared / 4.0)).sqrt()
-  (chosen + z_squared / 2.0 + margin) / (reached + z_squared)
+  estimate = (chosen + z_squared / 2.0 + margin) / (reached + z_squared)
+  if estimate < 1.0 { estimate } else { 1.0 }  // With huge counts, rounding can take it past 1.
 }

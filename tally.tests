@@ -30,3 +30,22 @@ test "a pick never hurts, and a pass always does" (chosen: u16, passed: u16, rep
   expect appeal(Int(chosen) + 1, passed, reports) >= before
   expect appeal(chosen, Int(passed) + 1, reports) < before
 }
+
+test "rounding doesn't lift a huge tally above an item that nobody has reached" {
+  expect appeal(72_057_594_037_927_925, 6, 18_887_325_950_645_849) == 1.0
+}
+
+// The Wilson bound is the chance that puts the rate so far exactly z standard errors below it.
+test "the estimate solves Wilson's equation" (chosen: u16, passed: u16, reports: Size) {
+  reached = F64(chosen) + F64(passed) + 1.0
+  estimate = appeal(chosen, Int(passed) + 1, reports)
+  z_squared = (F64(reports) + 2.0).ln()
+  standard_error = (estimate * (1.0 - estimate) / reached).sqrt()
+  expect (estimate - z_squared.sqrt() * standard_error - F64(chosen) / reached).abs() < 1e-9
+}
+
+test "any counts that can be loaded give an estimate" (chosen: Size, passed: Size, reports: Size) {
+  estimate = appeal(chosen, passed, reports)
+  expect 0.0 < estimate <= 1.0
+  if passed > chosen { expect estimate < 1.0 }
+}
