@@ -20,7 +20,7 @@ pub fn best<Item: Key + Owned + Copy>(
 
 // Takes up to `max_steps` steps toward the best order, each time the one that gains most. The first
 // `shown` items of the row are on show, and the rest are waiting. In a step, two neighbors on show
-// trade places, or the last of them trades with the best that's waiting. A tie moves nothing.
+// trade places, or the last of them gives way to the best that's waiting. A tie moves nothing.
 pub fn improve<Item: Key + Owned + Copy>(
   edit row: List<Item>,
   shown: Size,
@@ -40,12 +40,15 @@ pub fn improve<Item: Key + Owned + Copy>(
 
     (upper, lower) = best_step(row.map(item => score(item)), shown) else return
     spec before = row
-    row.swap(upper, lower)
+
+    // An item that leaves waits at the front, so that it comes back before any that it ties with.
+    row[upper..=lower].rotate_right(1)
     proof a_swap_changes_two(old row, before, row, upper, lower, shown)
   }
 }
 
-// Returns the two positions to swap, or none if no step would raise a better item.
+// Returns the positions that an item should rise to and from, or none if no step would raise a
+// better item.
 fn best_step(scores: [F64], shown: Size) -> (Int, Int)? {
   require shown <= scores.size
   claim if result is some((upper, lower)) {
@@ -91,7 +94,10 @@ proof fn a_swap_changes_two<Item: Exact>(
   count: Int,
 ) {
   require before.size == after.size and 0 <= upper < lower
-  require every at in 0..after.size { at == upper or at == lower or after[at] == before[at] }
+  require every at in 0..min(count, after.size) {
+    at == upper or at == lower or after[at] == before[at]
+  }
+
   claim differences(start, after, count)
     <= differences(start, before, count) + Int(upper < count) + Int(lower < count)
 }

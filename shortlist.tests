@@ -114,6 +114,18 @@ test "a list stays as it is until there's something to learn from" {
   expect learner.show(letters.reversed()) == first
 }
 
+test "items that tie keep their order, even if they leave and come back within a showing" {
+  var learner = Learner<Text>.new(4, max_steps: 99)
+  _ = learner.show(["a", "b", "c", "d"])
+  for item, passes in Map.of_pairs([("a", 40), ("b", 30), ("c", 15), ("d", 15)]) {
+    for _ in 0..passes {
+      learner.record(learner.show_after(none, [item]), chosen: none)
+    }
+  }
+
+  expect learner.show(letters).items == ["e", "f", "c", "d"]
+}
+
 test "a refused call doesn't disturb the next list" {
   var learner = Learner<Text>.new(2)
   first = learner.show(["c", "d"])
