@@ -25,7 +25,8 @@
 - An item that's listed twice as eligible counts once, and so does a pin that's given twice.
 - A tie never moves an item that's on the list, even in a showing of many steps. Among new items that
   tie, the one that's first in the eligible items goes first.
-- Of the steps that a list could take, it takes the one with the largest gap in estimates.
+- Of the steps that a list could take, it takes the one with the largest gap in estimates. If
+  gaps are equal, it takes the one nearest the top.
 - A list is only held close to the one just before it. So a first list, or one that follows an empty
   list, is in the best order at once.
 - When a new pin leaves no room for all the previous items, the lowest ones leave.

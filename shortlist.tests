@@ -149,6 +149,29 @@ test "people who share a learner each keep a familiar list, and learn from each 
   expect learner.tally("a").chosen == 1
 }
 
+// Returns a learner that has just shown a, b, c and d, and would rather have them the other way
+// round.
+fn shown_backward() -> Learner<Text> {
+  var learner = Learner<Text>.new(4)
+  showing = learner.show(["a", "b", "c", "d"])
+  for chosen in [1, 2, 2, 3, 3, 3] { learner.record(showing, chosen) }
+  learner
+}
+
+test "a new pin doesn't free the other items to move" {
+  var learner = shown_backward()
+  expect learner.show(letters, [pin("f", 0)]).items == ["f", "a", "b", "d"]
+}
+
+test "a shorter list doesn't free its items to move" {
+  var learner = shown_backward()
+  expect learner.show(["a", "b", "d"]).items == ["a", "d", "b"]
+}
+
+test "a person's first list is in the best order, whatever was last shown" {
+  expect shown_backward().show_after(none, ["a", "b", "c", "d"]).items == ["d", "c", "b", "a"]
+}
+
 test "a forgotten item starts afresh" {
   var learner = Learner<Text>.new(2)
   learner.record(learner.show(letters), chosen: 1)

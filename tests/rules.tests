@@ -1,5 +1,6 @@
 // Runs generated histories through the public calls, and holds each to the rules in NOTES.md.
 import shortlist { Learner, Pin, Showing }
+import ./model
 
 type Item = a | b | c | d | e | f | g
 type Position = Int where -1 <= it <= 5
@@ -11,6 +12,7 @@ type Step =
   | toggle(Item)
   | pin(Item, Position)
   | unpin_all
+  | forget(Item)
   | report(which: u8, chosen: Position?)
   | show_and_report(chosen: Position?)
 
@@ -73,8 +75,14 @@ fn checked_show(
     return none
   }
 
+  // Someone who has seen nothing gets a first list, whatever others have seen.
+  expect learner.show_after(none, eligible, pins).items
+    == model.expected_list(learner, [], eligible, pins)
+
   showing = learner.show(eligible + eligible, pins)
   list = showing.items
+  expect list == model.expected_list(learner, previous, eligible, pins)
+
   active = pins.filter(pin => eligible.has(pin.item))
   expect list.size == min(learner.size, eligible.size)
   expect list.all(item => eligible.has(item) and list.count(other => other == item) == 1)
@@ -112,6 +120,10 @@ test "every history keeps the rules" (size: Small, limit: Small, steps: List<Ste
       }
       :pin(item, position) => pins = pins.last_items(2) + [Pin { item, position }]
       :unpin_all => pins.clear()
+      :forget(item) => {
+        learner.forget(item)
+        diary.entries.retain(entry => entry.0 != item)
+      }
       :report(which, chosen) => if not showings.is_empty() {
         diary.report(edit learner, showings[Int(which) % showings.size], chosen)
       }
