@@ -2,6 +2,7 @@
 
 part arrange_proofs
 
+import ./movement
 import ./order
 import ./pinning { BadPin, Pin, has_no_repeats, open_above }
 import ./rules
@@ -23,6 +24,10 @@ pub fn next_list<Item: Key + Owned + Copy>(
     rules.is_familiar(previous, result, eligible, pins, max_steps)
   }
 
+  claim if succeeds {
+    movement.follows(previous, result, eligible, pins, max_steps)
+  }
+
   candidates = Set.of(eligible)
   places = pinning.reserve(pins, candidates, size)
   unpinned = candidates.filter(item => not places.has(item))
@@ -31,7 +36,7 @@ pub fn next_list<Item: Key + Owned + Copy>(
   kept = carry_over(previous, unpinned, places)
   var row = starting_row(kept, unpinned, score)
   spec start = row
-  order.improve(edit row, kept.size, max_steps, score)
+  path = order.improve(edit row, kept.size, max_steps, score)
   prove every item in row { eligible.has(item) and not places.has(item) }
   list = pinning.fill(places, row)
 
@@ -43,6 +48,14 @@ pub fn next_list<Item: Key + Owned + Copy>(
     limit_carries_to_list(previous, list, eligible, pins, places, start, row, max_steps)
   }
 
+  prove every item: Item {
+    unpinned.has(item) == movement.is_unpinned(item, eligible, pins)
+  }
+
+  proof open_places_are_unpinned(places, eligible, pins)
+  proof kept_items_are_forced(previous, eligible, pins, places, unpinned, kept, start[..kept.size])
+  prove movement.is_row_of(row[..kept.size], list, eligible, pins)
+  prove movement.leads_to(path, previous, list, eligible, pins, max_steps)
   list
 }
 
@@ -81,8 +94,10 @@ fn carry_over<Item: Key + Owned + Copy>(
   proved require rules.is_distinct(previous)
   claim result.size == open_above(places, places.size) and has_no_repeats(result)
   claim every place in result {
-    if place is some(item) { unpinned.has(item) }
+    if place is some(item) { unpinned.has(item) and previous.has(item) }
   }
+
+  claim is_carried_over(result, previous, unpinned, places)
 
   claim if has_room(previous, unpinned, places) {
     every at, item in previous {
@@ -114,6 +129,7 @@ fn carry_over<Item: Key + Owned + Copy>(
   open = places.count(place => place is none)
   prove open == open_above(places, places.size)
   var kept = List<Item?>(), next = 0
+  spec var slots: List<Int> = []
   for position, place in places {
     invariant kept.size == open_above(places, position) and 0 <= next <= staying.size
     invariant if is_roomy {
@@ -133,9 +149,26 @@ fn carry_over<Item: Key + Owned + Copy>(
       }
     }
 
+    invariant slots.size == next and are_in_slots(previous, staying, slots, kept)
+    invariant every i, slot in slots {
+      slot <= open_above(places, staying[i]) or (slot > 0 and kept[slot - 1] is not none)
+    }
+
+    invariant if next < staying.size and kept.size > 0 and kept[kept.size - 1] is none {
+      kept.size <= open_above(places, staying[next])
+    }
+
+    invariant every i, slot in slots {
+      slot >= open_above(places, staying[i])
+        or (is_full_from(kept, slot) and staying.size - next >= open - kept.size)
+    }
+
+    invariant staying.size - next <= open - kept.size or is_full_from(kept, 0)
+
     if place is not none { continue }
     must_close_up = staying.size - next >= open - kept.size
     if next < staying.size and (staying[next] <= position or must_close_up) {
+      spec slots = slots + [kept.size]
       kept.push(previous[staying[next]])
       next += 1
     } else {

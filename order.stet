@@ -1,5 +1,6 @@
 // Decides the order of a list, from a score for each item.
 
+import ./movement { Path }
 import ./rules
 
 // Returns the `count` items that score highest, best first. Items that tie keep their order.
@@ -26,25 +27,39 @@ pub fn improve<Item: Key + Owned + Copy>(
   shown: Size,
   max_steps: Size,
   score: fn(Item) -> F64,
-) {
+) -> ProofOnly<Path<Item>> {
   require shown <= row.size
   claim row.size == old row.size and is_permutation(row, old row)
   claim if rules.is_distinct(old row) { rules.is_distinct(row) }
   claim every item in row { (old row).has(item) }
   claim if rules.is_distinct(old row) { is_within(old row, row, shown, max_steps) }
   claim differences(old row, row, shown) <= 2 * max_steps
+  claim 1 <= result.rows.size <= max_steps + 1
+  claim result.rows[0] == (old row)[..shown] and result.rows[result.rows.size - 1] == row[..shown]
+  claim if rules.is_distinct(old row) { movement.is_stepwise(result) }
 
+  spec var path = Path<Item> { rows: [row[..shown]] }
   for steps in 0..max_steps {
+    invariant path.rows.size == steps + 1
+    invariant path.rows[0] == (old row)[..shown] and path.rows[steps] == row[..shown]
+    invariant if rules.is_distinct(old row) { movement.is_stepwise(path) }
     invariant if rules.is_distinct(old row) { is_within(old row, row, shown, steps) }
     invariant differences(old row, row, shown) <= 2 * steps
 
-    (upper, lower) = best_step(row.map(item => score(item)), shown) else return
+    (upper, lower) = best_step(row.map(item => score(item)), shown) else break
     spec before = row
 
     // An item that leaves waits at the front, so that it comes back before any that it ties with.
     row[upper..=lower].rotate_right(1)
     proof a_swap_changes_two(old row, before, row, upper, lower, shown)
+    prove if rules.is_distinct(old row) {
+      movement.is_step_at(before[..shown], row[..shown], upper)
+    }
+
+    spec path = Path<Item> { rows: path.rows + [row[..shown]] }
   }
+
+  proof_only(path)
 }
 
 // Returns the positions that an item should rise to and from, or none if no step would raise a

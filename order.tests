@@ -1,7 +1,7 @@
 // Each number is its own score.
 fn improved(row: [Int], shown: Size, max_steps: Size) -> List<Int> {
   var changed = copy row
-  improve(edit changed, shown, max_steps, number => F64(number))
+  _ = improve(edit changed, shown, max_steps, number => F64(number))
   copy changed[..shown]
 }
 
@@ -19,7 +19,7 @@ test "a new item comes in at the bottom, and climbs a place with each step" {
 
 test "a tie moves nothing" {
   var row: List<Int> = [1, 2, 3, 4]
-  improve(edit row, 2, 5, _ => 0.5)
+  _ = improve(edit row, 2, 5, _ => 0.5)
   expect row == [1, 2, 3, 4]
 }
 

@@ -8,6 +8,7 @@ pub module
 import bytes { Bytes }
 import json { Json }
 import ./arrange
+import ./movement
 import ./pinning
 import ./rules
 import ./tally
@@ -81,6 +82,10 @@ pub fn Learner.show(edit self, eligible: [Item], pins: [Pin<Item>] = []) -> Show
     rules.is_familiar(old @last_shown.items, result.items, eligible, pins, @max_steps)
   }
 
+  claim if succeeds {
+    movement.follows(old @last_shown.items, result.items, eligible, pins, @max_steps)
+  }
+
   claim identical(
     self,
     if succeeds { Learner { ..old self, last_shown: result } } else { old self },
@@ -104,6 +109,10 @@ pub fn Learner.show_after(
   claim if succeeds { rules.is_sound(result.items, eligible, pins, @size) }
   claim if succeeds and previous is some(seen) {
     rules.is_familiar(seen.items, result.items, eligible, pins, @max_steps)
+  }
+
+  claim if succeeds {
+    movement.follows(previous?.items else [], result.items, eligible, pins, @max_steps)
   }
 
   before = previous?.items else []
