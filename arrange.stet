@@ -18,6 +18,7 @@ pub fn next_list<Item: Key + Owned + Copy>(
   score: fn(Item) -> F64,
 ) -> List<Item> fails BadPin {
   proved require rules.is_distinct(previous)
+  proved require every item in eligible { not score(item).is_nan() }
   claim fails == not rules.can_honor(pins, eligible, size)
   claim if succeeds { rules.is_sound(result, eligible, pins, size) }
   claim if succeeds {
@@ -25,7 +26,7 @@ pub fn next_list<Item: Key + Owned + Copy>(
   }
 
   claim if succeeds {
-    movement.follows(previous, result, eligible, pins, max_steps)
+    movement.follows(previous, result, eligible, pins, max_steps, score)
   }
 
   candidates = Set.of(eligible)
@@ -36,7 +37,9 @@ pub fn next_list<Item: Key + Owned + Copy>(
   kept = carry_over(previous, unpinned, places)
   var row = starting_row(kept, unpinned, score)
   spec start = row
+  prove every item in start { unpinned.has(item) }
   path = order.improve(edit row, kept.size, max_steps, score)
+  prove every item in row { unpinned.has(item) }
   prove every item in row { eligible.has(item) and not places.has(item) }
   list = pinning.fill(places, row)
 
@@ -54,8 +57,15 @@ pub fn next_list<Item: Key + Owned + Copy>(
 
   proof open_places_are_unpinned(places, eligible, pins)
   proof kept_items_are_forced(previous, eligible, pins, places, unpinned, kept, start[..kept.size])
+  proof gaps_hold_the_newcomers(previous, eligible, pins, unpinned, kept, start, score)
+  prove if order.is_settled(row, kept.size, score) {
+    movement.is_best(row[..kept.size], eligible, pins, score)
+  } by {
+    settled_is_best(start, row, kept.size, unpinned, eligible, pins, score)
+  }
+
   prove movement.is_row_of(row[..kept.size], list, eligible, pins)
-  prove movement.leads_to(path, previous, list, eligible, pins, max_steps)
+  prove movement.leads_to(path, previous, list, eligible, pins, max_steps, score)
   list
 }
 
@@ -67,11 +77,15 @@ fn starting_row<Item: Key + Owned + Copy>(
   score: fn(Item) -> F64,
 ) -> List<Item> {
   proved require has_no_repeats(kept)
+  proved require every item in unpinned { not score(item).is_nan() }
   claim result.size >= kept.size and rules.is_distinct(result)
   claim every item in result { kept.has(item) or unpinned.has(item) }
   claim every at, place in kept {
     if place is some(item) { result[at] == item }
   }
+
+  claim fills_with_the_best(result, kept, unpinned, score)
+  claim lines_up_enough(result, kept.size, unpinned, score)
 
   others = unpinned.filter(item => not kept.has(item)).keys()
   prove rules.is_distinct(others)
@@ -80,6 +94,22 @@ fn starting_row<Item: Key + Owned + Copy>(
   prove every item in ranked { unpinned.has(item) and not kept.has(item) }
   var row = pinning.fill(kept, ranked)
   row.extend(ranked[gaps..])
+  prove gaps == open_above(kept, kept.size)
+  prove every item in ranked { row.has(item) }
+  prove every item in unpinned {
+    if not row.has(item) { as_good_as(row, item, score) >= kept.size }
+  } by {
+    count_as_good(ranked, row, item, score)
+  }
+
+  prove every at, place in kept {
+    if place is none {
+      every item in ranked[..open_above(kept, at)] { row[..at].has(item) }
+    }
+  } by {
+    filled_from_the_top(kept, ranked, row, at)
+  }
+
   row
 }
 

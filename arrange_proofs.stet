@@ -199,3 +199,125 @@ proof fn kept_items_are_forced<Item: Key + Owned + Copy>(
     past_the_end(places, eligible, pins, from)
   }
 }
+
+// Each gap has the best item that isn't kept, and isn't in a higher gap.
+spec fn fills_with_the_best<Item: Key + Owned + Copy>(
+  row: [Item],
+  kept: [Item?],
+  unpinned: Set<Item>,
+  score: fn(Item) -> F64,
+) -> Bool {
+  kept.size <= row.size and every at, place in kept {
+    if place is none {
+      every other in unpinned {
+        score(row[at]) >= score(other) or kept.has(other) or row[..at].has(other)
+      }
+    }
+  }
+}
+
+proof fn gaps_hold_the_newcomers<Item: Key + Owned + Copy>(
+  previous: [Item],
+  eligible: [Item],
+  pins: [Pin<Item>],
+  unpinned: Set<Item>,
+  kept: [Item?],
+  row: [Item],
+  score: fn(Item) -> F64,
+) {
+  require fills_with_the_best(row, kept, unpinned, score)
+  require every item: Item {
+    unpinned.has(item) == movement.is_unpinned(item, eligible, pins)
+  }
+
+  require every at, place in kept {
+    if place is some(item) { row[at] == item and previous.has(item) }
+  }
+
+  claim movement.has_best_newcomers(row[..kept.size], previous, eligible, pins, score)
+
+  prove every at in 0..kept.size { row[..kept.size][..at] == row[..at] }
+}
+
+proof fn filled_from_the_top<Item: Exact>(kept: [Item?], ranked: [Item], row: [Item], count: Int) {
+  require 0 <= count <= kept.size <= row.size and open_above(kept, kept.size) <= ranked.size
+  require every at, place in kept {
+    if place is none { ranked.get(open_above(kept, at)) == row[at] }
+  }
+
+  claim every i in 0..min(open_above(kept, count), ranked.size) { row[..count].has(ranked[i]) }
+
+  if count > 0 { filled_from_the_top(kept, ranked, row, count - 1) }
+}
+
+// An item is only left out of the row if enough that are as good could fill all the places on show.
+spec fn lines_up_enough<Item: Key + Owned + Copy>(
+  row: [Item],
+  shown: Int,
+  unpinned: Set<Item>,
+  score: fn(Item) -> F64,
+) -> Bool {
+  every item in unpinned { row.has(item) or as_good_as(row, item, score) >= shown }
+}
+
+spec fn as_good_as<Item: Exact>(row: [Item], rival: Item, score: fn(Item) -> F64) -> Int {
+  row.count(item => score(item) >= score(rival))
+}
+
+proof fn count_as_good<Item: Exact>(
+  ranked: [Item],
+  row: [Item],
+  rival: Item,
+  score: fn(Item) -> F64,
+) {
+  require rules.is_distinct(ranked)
+  require every item in ranked { row.has(item) and score(item) >= score(rival) }
+  claim as_good_as(row, rival, score) >= ranked.size
+
+  pigeonhole(ranked, item => item, row.filter(item => score(item) >= score(rival)))
+}
+
+// If nothing in the row could take a step, then nor could an item that was left out of it.
+proof fn settled_is_best<Item: Key + Owned + Copy>(
+  start: [Item],
+  row: [Item],
+  shown: Int,
+  unpinned: Set<Item>,
+  eligible: [Item],
+  pins: [Pin<Item>],
+  score: fn(Item) -> F64,
+) {
+  require 0 <= shown <= row.size and is_permutation(row, start)
+  require every item in row { not score(item).is_nan() }
+  require order.is_settled(row, shown, score) and lines_up_enough(start, shown, unpinned, score)
+  require every item: Item {
+    unpinned.has(item) == movement.is_unpinned(item, eligible, pins)
+  }
+
+  claim movement.is_best(row[..shown], eligible, pins, score)
+
+  prove every rival in unpinned {
+    if not row.has(rival) {
+      every at in 0..shown { score(row[at]) >= score(rival) }
+    }
+  } by {
+    prove as_good_as(row, rival, score) == as_good_as(start, rival, score)
+    prove every at in 0..shown { score(row[at]) >= score(rival) } by {
+      none_as_good_below(row, shown, at, rival, score)
+    }
+  }
+}
+
+proof fn none_as_good_below<Item: Exact>(
+  row: [Item],
+  shown: Int,
+  at: Int,
+  rival: Item,
+  score: fn(Item) -> F64,
+) {
+  require 0 <= at < shown <= row.size and order.is_settled(row, shown, score)
+  claim score(row[at]) >= score(rival) or as_good_as(row, rival, score) <= at
+
+  count_join(row[..at], row[at..], item => score(item) >= score(rival))
+  count_range(row[at..], item => score(item) >= score(rival))
+}

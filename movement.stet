@@ -9,15 +9,19 @@ import ./rules { is_distinct, unpinned_above }
 // The row that was forced, and then the row after each step.
 pub spec data Path<Item: Exact> { rows: List<List<Item>> }
 
-// The list is at most `max_steps` steps from the one that eligibility and pins force.
+// The list is the one that eligibility and pins force, after `max_steps` steps toward the best
+// order, or after fewer if those reach it.
 pub spec fn follows<Item: Key + Owned + Copy>(
   before: [Item],
   after: [Item],
   eligible: [Item],
   pins: [Pin<Item>],
   max_steps: Int,
+  score: fn(Item) -> F64,
 ) -> Bool {
-  any path: Path<Item> { leads_to(path, before, after, eligible, pins, max_steps) }
+  any path: Path<Item> {
+    leads_to(path, before, after, eligible, pins, max_steps, score)
+  }
 }
 
 pub spec fn leads_to<Item: Key + Owned + Copy>(
@@ -27,11 +31,16 @@ pub spec fn leads_to<Item: Key + Owned + Copy>(
   eligible: [Item],
   pins: [Pin<Item>],
   max_steps: Int,
+  score: fn(Item) -> F64,
 ) -> Bool {
-  1 <= path.rows.size <= max_steps + 1
-    and is_forced(path.rows[0], before, eligible, pins)
-    and is_stepwise(path)
-    and is_row_of(path.rows[path.rows.size - 1], after, eligible, pins)
+  first = path.rows.first() else return false
+  steps = path.rows.size - 1
+  last = path.rows[steps]
+  is_forced(first, before, eligible, pins)
+    and has_best_newcomers(first, before, eligible, pins, score)
+    and is_stepwise(path, score)
+    and (steps == max_steps or (steps < max_steps and is_best(last, eligible, pins, score)))
+    and is_row_of(last, after, eligible, pins)
 }
 
 pub spec fn is_unpinned<Item: Key + Owned + Copy>(
@@ -91,20 +100,63 @@ pub spec fn moved_only_if_forced<Item: Exact>(
     and (at >= old_place or every below in max(at, 0)..row.size { before.has(row[below]) })
 }
 
-pub spec fn is_stepwise<Item: Exact>(path: Path<Item>) -> Bool {
-  every i in 1..path.rows.size { is_step(path.rows[i - 1], path.rows[i]) }
-}
-
-// Two neighbors trade places, or the last item gives way to a new one. Nothing else changes.
-pub spec fn is_step<Item: Exact>(row: [Item], next: [Item]) -> Bool {
-  next.size == row.size and any at in 0..row.size { is_step_at(row, next, at) }
-}
-
-pub spec fn is_step_at<Item: Exact>(row: [Item], next: [Item], at: Int) -> Bool {
-  0 <= at < row.size
-    and if at + 1 < row.size {
-      next == row.with_item_at(at, row[at + 1]).with_item_at(at + 1, row[at])
-    } else {
-      next.size == row.size and next[..at] == row[..at] and not row.has(next[at])
+// The places that no previous item has are filled with the best of the others, best first.
+pub spec fn has_best_newcomers<Item: Key + Owned + Copy>(
+  row: [Item],
+  before: [Item],
+  eligible: [Item],
+  pins: [Pin<Item>],
+  score: fn(Item) -> F64,
+) -> Bool {
+  every at, item in row {
+    if not before.has(item) {
+      every other in eligible {
+        if is_unpinned(other, eligible, pins) and score(other) > score(item) {
+          before.has(other) or row[..at].has(other)
+        }
+      }
     }
+  }
+}
+
+// Each unpinned item scores at least as high as any that's below it, or off the list. This can be
+// asked of a row or of a whole list.
+pub spec fn is_best<Item: Key + Owned + Copy>(
+  list: [Item],
+  eligible: [Item],
+  pins: [Pin<Item>],
+  score: fn(Item) -> F64,
+) -> Bool {
+  every at, item in list {
+    every other in eligible {
+      if is_unpinned(item, eligible, pins) and is_unpinned(other, eligible, pins) {
+        score(item) >= score(other) or list[..at].has(other)
+      }
+    }
+  }
+}
+
+pub spec fn is_stepwise<Item: Exact>(path: Path<Item>, score: fn(Item) -> F64) -> Bool {
+  every i in 1..path.rows.size { is_step(path.rows[i - 1], path.rows[i], score) }
+}
+
+pub spec fn is_step<Item: Exact>(row: [Item], next: [Item], score: fn(Item) -> F64) -> Bool {
+  next.size == row.size and any at in 0..row.size { is_step_at(row, next, at, score) }
+}
+
+// An item that scores higher takes this place. It's the neighbor below, which trades places, or at
+// the end of the row it's a new one. Nothing else changes.
+pub spec fn is_step_at<Item: Exact>(
+  row: [Item],
+  next: [Item],
+  at: Int,
+  score: fn(Item) -> F64,
+) -> Bool {
+  if not (0 <= at < row.size and next.size == row.size) { return false }
+  if not (score(next[at]) > score(row[at])) { return false }
+  if at + 1 < row.size {
+    next == row.with_item_at(at, row[at + 1]).with_item_at(at + 1, row[at])
+  } else {
+    next[..at] == row[..at] and not row.has(next[at])
+  }
 }

@@ -9,9 +9,11 @@ pub fn best<Item: Key + Owned + Copy>(
   count: Size,
   score: fn(Item) -> F64,
 ) -> List<Item> {
+  proved require every item in items { not score(item).is_nan() }
   claim result.size == min(count, items.size)
   claim every item in result { items.has(item) }
   claim if rules.is_distinct(items) { rules.is_distinct(result) }
+  claim are_the_best(result, items, score)
 
   var ranked = copy items
   ranked.sort_by(item => -score(item))
@@ -29,6 +31,7 @@ pub fn improve<Item: Key + Owned + Copy>(
   score: fn(Item) -> F64,
 ) -> ProofOnly<Path<Item>> {
   require shown <= row.size
+  proved require every item in row { not score(item).is_nan() }
   claim row.size == old row.size and is_permutation(row, old row)
   claim if rules.is_distinct(old row) { rules.is_distinct(row) }
   claim every item in row { (old row).has(item) }
@@ -36,24 +39,29 @@ pub fn improve<Item: Key + Owned + Copy>(
   claim differences(old row, row, shown) <= 2 * max_steps
   claim 1 <= result.rows.size <= max_steps + 1
   claim result.rows[0] == (old row)[..shown] and result.rows[result.rows.size - 1] == row[..shown]
-  claim if rules.is_distinct(old row) { movement.is_stepwise(result) }
+  claim if rules.is_distinct(old row) { movement.is_stepwise(result, score) }
+  claim result.rows.size == max_steps + 1 or is_settled(row, shown, score)
 
   spec var path = Path<Item> { rows: [row[..shown]] }
   for steps in 0..max_steps {
     invariant path.rows.size == steps + 1
     invariant path.rows[0] == (old row)[..shown] and path.rows[steps] == row[..shown]
-    invariant if rules.is_distinct(old row) { movement.is_stepwise(path) }
+    invariant if rules.is_distinct(old row) { movement.is_stepwise(path, score) }
     invariant if rules.is_distinct(old row) { is_within(old row, row, shown, steps) }
     invariant differences(old row, row, shown) <= 2 * steps
 
-    (upper, lower) = best_step(row.map(item => score(item)), shown) else break
+    (upper, lower) = best_step(row.map(item => score(item)), shown) else {
+      proof neighbors_settle_all(row, shown, score)
+      break
+    }
+
     spec before = row
 
     // An item that leaves waits at the front, so that it comes back before any that it ties with.
     row[upper..=lower].rotate_right(1)
     proof a_swap_changes_two(old row, before, row, upper, lower, shown)
     prove if rules.is_distinct(old row) {
-      movement.is_step_at(before[..shown], row[..shown], upper)
+      movement.is_step_at(before[..shown], row[..shown], upper, score)
     }
 
     spec path = Path<Item> { rows: path.rows + [row[..shown]] }
@@ -67,11 +75,24 @@ pub fn improve<Item: Key + Owned + Copy>(
 fn best_step(scores: [F64], shown: Size) -> (Int, Int)? {
   require shown <= scores.size
   claim if result is some((upper, lower)) {
-    0 <= upper < lower < scores.size and upper == min(lower, shown) - 1
+    0 <= upper < lower < scores.size
+      and upper == min(lower, shown) - 1
+      and scores[lower] > scores[upper]
+  }
+
+  claim if result is none and shown > 0 {
+    every lower in 1..scores.size { not (scores[lower] > scores[min(lower, shown) - 1]) }
   }
 
   var step: (Int, Int)? = none, most_gain = 0.0
   for lower in 1..scores.size {
+    invariant if step is some((to, from)) {
+      most_gain > 0.0 and 0 <= to < from < lower and scores[from] > scores[to]
+    } else {
+      most_gain == 0.0
+        and (shown == 0 or every at in 1..lower { not (scores[at] > scores[min(at, shown) - 1]) })
+    }
+
     upper = min(lower, shown) - 1
     if upper >= 0 and scores[lower] - scores[upper] > most_gain {
       step = (upper, lower)
@@ -80,6 +101,36 @@ fn best_step(scores: [F64], shown: Size) -> (Int, Int)? {
   }
 
   step
+}
+
+// Any item that scores higher than one of those that are ranked is ranked above it.
+pub spec fn are_the_best<Item: Exact>(
+  ranked: [Item],
+  items: [Item],
+  score: fn(Item) -> F64,
+) -> Bool {
+  every at, item in ranked {
+    every other in items { score(item) >= score(other) or ranked[..at].has(other) }
+  }
+}
+
+// No item scores higher than one that's on show above it.
+pub spec fn is_settled<Item: Exact>(row: [Item], shown: Int, score: fn(Item) -> F64) -> Bool {
+  every lower in 0..row.size {
+    every upper in 0..min(lower, shown) { score(row[upper]) >= score(row[lower]) }
+  }
+}
+
+proof fn neighbors_settle_all<Item: Exact>(row: [Item], shown: Int, score: fn(Item) -> F64) {
+  require shown <= row.size
+  require shown <= 0
+    or every lower in 1..row.size { score(row[min(lower, shown) - 1]) >= score(row[lower]) }
+
+  claim is_settled(row, shown, score)
+
+  if shown > 0 and row.size > 1 {
+    neighbors_settle_all(row[..row.size - 1], min(shown, row.size - 1), score)
+  }
 }
 
 // No item has moved by more than `limit` places. All that are waiting count as just below the list.

@@ -83,7 +83,7 @@ pub fn Learner.show(edit self, eligible: [Item], pins: [Pin<Item>] = []) -> Show
   }
 
   claim if succeeds {
-    movement.follows(old @last_shown.items, result.items, eligible, pins, @max_steps)
+    (old self).may_follow(old @last_shown.items, result.items, eligible, pins)
   }
 
   claim identical(
@@ -112,13 +112,23 @@ pub fn Learner.show_after(
   }
 
   claim if succeeds {
-    movement.follows(previous?.items else [], result.items, eligible, pins, @max_steps)
+    @may_follow(previous?.items else [], result.items, eligible, pins)
   }
 
   before = previous?.items else []
   items =
     arrange.next_list(before, eligible, pins, @size, @max_steps, item => @optimistic_appeal(item))
   Showing { items }
+}
+
+spec fn Learner.may_follow(
+  self,
+  before: [Item],
+  after: [Item],
+  eligible: [Item],
+  pins: [Pin<Item>],
+) -> Bool {
+  movement.follows(before, after, eligible, pins, @max_steps, item => @optimistic_appeal(item))
 }
 
 // Learns from the position that was chosen in a showing, or from `none` if the person read it all
