@@ -29,6 +29,8 @@ pub fn next_list<Item: Key + Owned + Copy>(
     movement.follows(previous, result, eligible, pins, max_steps, score)
   }
 
+  claim if succeeds and previous.is_empty() { movement.is_best(result, eligible, pins, score) }
+
   candidates = Set.of(eligible)
   places = pinning.reserve(pins, candidates, size)
   unpinned = candidates.filter(item => not places.has(item))
@@ -66,6 +68,11 @@ pub fn next_list<Item: Key + Owned + Copy>(
 
   prove movement.is_row_of(row[..kept.size], list, eligible, pins)
   prove movement.leads_to(path, previous, list, eligible, pins, max_steps, score)
+  prove if previous.is_empty() { movement.is_best(list, eligible, pins, score) } by {
+    all_gaps_settle(start, kept, unpinned, score)
+    best_row_makes_best_list(list, row, places, eligible, pins, score)
+  }
+
   list
 }
 

@@ -321,3 +321,51 @@ proof fn none_as_good_below<Item: Exact>(
   count_join(row[..at], row[at..], item => score(item) >= score(rival))
   count_range(row[at..], item => score(item) >= score(rival))
 }
+
+proof fn all_gaps_settle<Item: Key + Owned + Copy>(
+  row: [Item],
+  kept: [Item?],
+  unpinned: Set<Item>,
+  score: fn(Item) -> F64,
+) {
+  require fills_with_the_best(row, kept, unpinned, score) and every place in kept { place is none }
+  require rules.is_distinct(row) and every item in row { unpinned.has(item) }
+  claim order.is_settled(row, kept.size, score)
+}
+
+proof fn best_row_makes_best_list<Item: Key + Owned + Copy>(
+  list: [Item],
+  row: [Item],
+  places: [Item?],
+  eligible: [Item],
+  pins: [Pin<Item>],
+  score: fn(Item) -> F64,
+) {
+  spec open = open_above(places, places.size)
+
+  require list.size == places.size and open <= row.size
+  require movement.is_best(row[..open], eligible, pins, score)
+  require every at, place in places {
+    if place is none {
+      row.get(open_above(places, at)) == list[at]
+    } else {
+      not movement.is_unpinned(list[at], eligible, pins)
+    }
+  }
+
+  claim movement.is_best(list, eligible, pins, score)
+
+  prove every at, item in list {
+    every other in eligible {
+      if movement.is_unpinned(item, eligible, pins)
+          and movement.is_unpinned(other, eligible, pins) {
+        score(item) >= score(other) or list[..at].has(other)
+      }
+    }
+  } by {
+    filled_from_the_top(places, row, list, at)
+    prove if places[at] is none {
+      open_above(places, at) < open and row[..open][open_above(places, at)] == item
+    }
+  }
+}

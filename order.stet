@@ -42,9 +42,12 @@ pub fn improve<Item: Key + Owned + Copy>(
   claim if rules.is_distinct(old row) { movement.is_stepwise(result, score) }
   claim result.rows.size == max_steps + 1 or is_settled(row, shown, score)
 
+  claim if is_settled(old row, shown, score) { row == old row }
+
   spec var path = Path<Item> { rows: [row[..shown]] }
   for steps in 0..max_steps {
     invariant path.rows.size == steps + 1
+    invariant if is_settled(old row, shown, score) { row == old row }
     invariant path.rows[0] == (old row)[..shown] and path.rows[steps] == row[..shown]
     invariant if rules.is_distinct(old row) { movement.is_stepwise(path, score) }
     invariant if rules.is_distinct(old row) { is_within(old row, row, shown, steps) }

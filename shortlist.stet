@@ -69,6 +69,9 @@ const max_count = 1 << 56  // The largest Size.
 // showing to the next. In a step, two neighbors trade places, or the last item gives way to a new
 // one. Pinned places are stepped over.
 pub fn Learner.new(size: Size, max_steps: Size = 1) -> Learner<Item> {
+  claim result.size == size and result.max_steps == max_steps and result.reports == 0
+  claim result.last_shown.items.is_empty() and every item: Item { result.tally(item) == Tally {} }
+
   Learner { size, max_steps, reports: 0, tallies: Map(), last_shown: Showing { items: [] } }
 }
 
@@ -84,6 +87,10 @@ pub fn Learner.show(edit self, eligible: [Item], pins: [Pin<Item>] = []) -> Show
 
   claim if succeeds {
     (old self).may_follow(old @last_shown.items, result.items, eligible, pins)
+  }
+
+  claim if succeeds and (old @last_shown.items).is_empty() {
+    (old self).is_best(result.items, eligible, pins)
   }
 
   claim identical(
@@ -115,6 +122,11 @@ pub fn Learner.show_after(
     @may_follow(previous?.items else [], result.items, eligible, pins)
   }
 
+  // A first list is in the best order at once, whatever anyone else has been shown.
+  claim if succeeds and (previous?.items else []).is_empty() {
+    @is_best(result.items, eligible, pins)
+  }
+
   before = previous?.items else []
   items =
     arrange.next_list(before, eligible, pins, @size, @max_steps, item => @optimistic_appeal(item))
@@ -129,6 +141,10 @@ spec fn Learner.may_follow(
   pins: [Pin<Item>],
 ) -> Bool {
   movement.follows(before, after, eligible, pins, @max_steps, item => @optimistic_appeal(item))
+}
+
+spec fn Learner.is_best(self, list: [Item], eligible: [Item], pins: [Pin<Item>]) -> Bool {
+  movement.is_best(list, eligible, pins, item => @optimistic_appeal(item))
 }
 
 // Learns from the position that was chosen in a showing, or from `none` if the person read it all
