@@ -39,6 +39,7 @@ pub spec fn leads_to<Item: Key + Owned + Copy>(
   is_forced(first, before, eligible, pins)
     and has_best_newcomers(first, before, eligible, pins, score)
     and is_stepwise(path, score)
+    and passes_only_worse(first, last, score)
     and (steps == max_steps or (steps < max_steps and is_best(last, eligible, pins, score)))
     and is_row_of(last, after, eligible, pins)
 }
@@ -132,6 +133,20 @@ pub spec fn is_best<Item: Key + Owned + Copy>(
       if is_unpinned(item, eligible, pins) and is_unpinned(other, eligible, pins) {
         score(item) >= score(other) or list[..at].has(other)
       }
+    }
+  }
+}
+
+// However many steps it takes, an item only ends up ahead of one that it was behind if it scores
+// higher. Being off the row counts as being behind all that are on it. So ties keep their order.
+pub spec fn passes_only_worse<Item: Exact>(
+  first: [Item],
+  last: [Item],
+  score: fn(Item) -> F64,
+) -> Bool {
+  every from, passed in first {
+    every to, item in last {
+      if not first[..=from].has(item) and not last[..to].has(passed) { score(item) > score(passed) }
     }
   }
 }

@@ -42,6 +42,10 @@ pub fn improve<Item: Key + Owned + Copy>(
   claim if rules.is_distinct(old row) { movement.is_stepwise(result, score) }
   claim result.rows.size == max_steps + 1 or is_settled(row, shown, score)
 
+  claim if rules.is_distinct(old row) {
+    movement.passes_only_worse((old row)[..shown], row[..shown], score)
+  }
+
   claim if is_settled(old row, shown, score) { row == old row }
 
   spec var path = Path<Item> { rows: [row[..shown]] }
@@ -51,6 +55,7 @@ pub fn improve<Item: Key + Owned + Copy>(
     invariant path.rows[0] == (old row)[..shown] and path.rows[steps] == row[..shown]
     invariant if rules.is_distinct(old row) { movement.is_stepwise(path, score) }
     invariant if rules.is_distinct(old row) { is_within(old row, row, shown, steps) }
+    invariant if rules.is_distinct(old row) { only_better_passed(old row, row, score) }
     invariant differences(old row, row, shown) <= 2 * steps
 
     (upper, lower) = best_step(row.map(item => score(item)), shown) else {
@@ -62,6 +67,10 @@ pub fn improve<Item: Key + Owned + Copy>(
 
     // An item that leaves waits at the front, so that it comes back before any that it ties with.
     row[upper..=lower].rotate_right(1)
+    proof if rules.is_distinct(old row) {
+      a_rise_passes_worse(old row, before, row, upper, lower, score)
+    }
+
     proof a_swap_changes_two(old row, before, row, upper, lower, shown)
     prove if rules.is_distinct(old row) {
       movement.is_step_at(before[..shown], row[..shown], upper, score)
@@ -70,6 +79,7 @@ pub fn improve<Item: Key + Owned + Copy>(
     spec path = Path<Item> { rows: path.rows + [row[..shown]] }
   }
 
+  proof if rules.is_distinct(old row) { passing_carries_to_shown(old row, row, shown, score) }
   proof_only(path)
 }
 
@@ -81,6 +91,10 @@ fn best_step(scores: [F64], shown: Size) -> (Int, Int)? {
     0 <= upper < lower < scores.size
       and upper == min(lower, shown) - 1
       and scores[lower] > scores[upper]
+  }
+
+  claim if result is some((upper, lower)) {
+    every passed in upper..lower { not (scores[passed] >= scores[lower]) }
   }
 
   claim if result is none and shown > 0 {
@@ -96,8 +110,19 @@ fn best_step(scores: [F64], shown: Size) -> (Int, Int)? {
         and (shown == 0 or every at in 1..lower { not (scores[at] > scores[min(at, shown) - 1]) })
     }
 
+    invariant if step is some((to, from)) {
+      every passed in to..from { not (scores[passed] >= scores[from]) }
+    }
+
+    invariant shown == 0
+      or every at in shown..lower { not (scores[at] - scores[shown - 1] > most_gain) }
+
     upper = min(lower, shown) - 1
     if upper >= 0 and scores[lower] - scores[upper] > most_gain {
+      prove every passed in upper..lower { not (scores[passed] >= scores[lower]) } by {
+        higher_gains_more(scores[passed], scores[lower], scores[upper], most_gain)
+      }
+
       step = (upper, lower)
       most_gain = scores[lower] - scores[upper]
     }
@@ -133,6 +158,64 @@ proof fn neighbors_settle_all<Item: Exact>(row: [Item], shown: Int, score: fn(It
 
   if shown > 0 and row.size > 1 {
     neighbors_settle_all(row[..row.size - 1], min(shown, row.size - 1), score)
+  }
+}
+
+// Of any two items that have changed order, the one that's now ahead scores higher.
+spec fn only_better_passed<Item: Exact>(
+  start: [Item],
+  row: [Item],
+  score: fn(Item) -> F64,
+) -> Bool {
+  every lower in 0..row.size {
+    every upper in 0..lower {
+      score(row[upper]) > score(row[lower]) or is_ahead(start, row[upper], row[lower])
+    }
+  }
+}
+
+spec fn is_ahead<Item: Exact>(row: [Item], item: Item, other: Item) -> Bool {
+  (row.find(item) else row.size) < (row.find(other) else row.size)
+}
+
+proof fn a_rise_passes_worse<Item: Exact>(
+  start: [Item],
+  before: [Item],
+  after: [Item],
+  upper: Int,
+  lower: Int,
+  score: fn(Item) -> F64,
+) {
+  require 0 <= upper < lower < before.size and after.size == before.size
+  require after[upper] == before[lower]
+  require every at in 0..after.size {
+    if upper < at <= lower {
+      after[at] == before[at - 1]
+    } else {
+      at == upper or after[at] == before[at]
+    }
+  }
+
+  require every passed in upper..lower { score(before[lower]) > score(before[passed]) }
+  require only_better_passed(start, before, score)
+  claim only_better_passed(start, after, score)
+}
+
+proof fn passing_carries_to_shown<Item: Exact>(
+  start: [Item],
+  row: [Item],
+  shown: Int,
+  score: fn(Item) -> F64,
+) {
+  require 0 <= shown <= row.size and row.size == start.size
+  require every item in start { row.has(item) }
+  require only_better_passed(start, row, score)
+  claim movement.passes_only_worse(start[..shown], row[..shown], score)
+}
+
+proof fn higher_gains_more(higher: F64, lower: F64, base: F64, gain: F64) {
+  claim if higher >= lower and lower - base > gain and gain >= 0.0 {
+    higher - base > gain and lower > base
   }
 }
 
