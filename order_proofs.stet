@@ -1,0 +1,90 @@
+// Why steps lead toward the best order. None of this is compiled.
+
+part of order
+
+proof fn neighbors_settle_all<Item: Exact>(row: [Item], shown: Int, score: fn(Item) -> F64) {
+  require shown <= row.size
+  require shown <= 0
+    or every lower in 1..row.size { score(row[min(lower, shown) - 1]) >= score(row[lower]) }
+
+  claim is_settled(row, shown, score)
+
+  if shown > 0 and row.size > 1 {
+    neighbors_settle_all(row[..row.size - 1], min(shown, row.size - 1), score)
+  }
+}
+
+// Of any two items that have changed order, the one that's now ahead scores higher.
+spec fn only_better_passed<Item: Exact>(
+  start: [Item],
+  row: [Item],
+  score: fn(Item) -> F64,
+) -> Bool {
+  every lower in 0..row.size {
+    every upper in 0..lower {
+      score(row[upper]) > score(row[lower]) or is_ahead(start, row[upper], row[lower])
+    }
+  }
+}
+
+spec fn is_ahead<Item: Exact>(row: [Item], item: Item, other: Item) -> Bool {
+  (row.find(item) else row.size) < (row.find(other) else row.size)
+}
+
+proof fn a_rise_passes_worse<Item: Exact>(
+  start: [Item],
+  before: [Item],
+  after: [Item],
+  upper: Int,
+  lower: Int,
+  score: fn(Item) -> F64,
+) {
+  require 0 <= upper < lower < before.size and after.size == before.size
+  require after[upper] == before[lower]
+  require every at in 0..after.size {
+    if upper < at <= lower {
+      after[at] == before[at - 1]
+    } else {
+      at == upper or after[at] == before[at]
+    }
+  }
+
+  require every passed in upper..lower { score(before[lower]) > score(before[passed]) }
+  require only_better_passed(start, before, score)
+  claim only_better_passed(start, after, score)
+}
+
+proof fn passing_carries_to_shown<Item: Exact>(
+  start: [Item],
+  row: [Item],
+  shown: Int,
+  score: fn(Item) -> F64,
+) {
+  require 0 <= shown <= row.size and row.size == start.size
+  require every item in start { row.has(item) }
+  require only_better_passed(start, row, score)
+  claim movement.passes_only_worse(start[..shown], row[..shown], score)
+}
+
+proof fn higher_gains_more(higher: F64, lower: F64, base: F64, gain: F64) {
+  claim if higher >= lower and lower - base > gain and gain >= 0.0 {
+    higher - base > gain and lower > base
+  }
+}
+
+proof fn a_swap_changes_two<Item: Exact>(
+  start: [Item],
+  before: [Item],
+  after: [Item],
+  upper: Int,
+  lower: Int,
+  count: Int,
+) {
+  require before.size == after.size and 0 <= upper < lower
+  require every at in 0..min(count, after.size) {
+    at == upper or at == lower or after[at] == before[at]
+  }
+
+  claim differences(start, after, count)
+    <= differences(start, before, count) + Int(upper < count) + Int(lower < count)
+}
