@@ -34,6 +34,7 @@ pub fn next_list<Item: Key + Owned + Copy>(
   candidates = Set.of(eligible)
   places = pinning.reserve(pins, candidates, size)
   unpinned = candidates.filter(item => not places.has(item))
+  proof pinning.enough_are_left(candidates, places, unpinned)
 
   // From here until the pins are put back, only the open places count.
   kept = carry_over(previous, unpinned, places)
@@ -83,7 +84,7 @@ fn starting_row<Item: Key + Owned + Copy>(
   unpinned: Set<Item>,
   score: fn(Item) -> F64,
 ) -> List<Item> {
-  proved require has_no_repeats(kept)
+  proved require has_no_repeats(kept) and kept.size <= unpinned.size
   proved require every item in unpinned { not score(item).is_nan() }
   claim result.size >= kept.size and rules.is_distinct(result)
   claim every item in result { kept.has(item) or unpinned.has(item) }
@@ -94,14 +95,16 @@ fn starting_row<Item: Key + Owned + Copy>(
   claim fills_with_the_best(result, kept, unpinned, score)
   claim lines_up_enough(result, kept.size, unpinned, score)
 
-  others = unpinned.filter(item => not kept.has(item)).keys()
+  left = unpinned.filter(item => not kept.has(item))
+  others = left.keys()
   prove rules.is_distinct(others)
+  proof pinning.enough_are_left(unpinned, kept, left)
   ranked = order.best(others, kept.size, score)
   gaps = kept.count(place => place is none)
+  prove gaps == open_above(kept, kept.size)
   prove every item in ranked { unpinned.has(item) and not kept.has(item) }
   var row = pinning.fill(kept, ranked)
   row.extend(ranked[gaps..])
-  prove gaps == open_above(kept, kept.size)
   prove every item in ranked { row.has(item) }
   prove every item in unpinned {
     if not row.has(item) { as_good_as(row, item, score) >= kept.size }

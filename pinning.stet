@@ -83,8 +83,8 @@ pub fn reserve<Item: Key + Owned + Copy>(
 
 // Puts the items in the open places, from the top. There must be enough of them.
 pub fn fill<Item: Key + Owned + Copy>(places: [Item?], items: [Item]) -> List<Item> {
+  proved require open_above(places, places.size) <= items.size
   claim result.size == places.size
-  claim open_above(places, places.size) <= items.size
   claim every position, place in places {
     if place is some(item) {
       result[position] == item
@@ -133,6 +133,30 @@ pub proof fn open_places_add_up<Item: Exact>(places: [Item?], upper: Int, lower:
   claim if upper <= lower { open_above(places, upper) <= open_above(places, lower) }
   claim if 0 <= upper < lower and upper < places.size and places[upper] is none {
     open_above(places, upper) < open_above(places, lower)
+  }
+}
+
+// If there are items for all the places, those that aren't placed yet can fill the open ones.
+pub proof fn enough_are_left<Item: Key + Owned + Copy>(
+  items: Set<Item>,
+  places: [Item?],
+  left: Set<Item>,
+) {
+  require places.size <= items.size
+  require every item in items { places.has(item) or left.has(item) }
+  claim open_above(places, places.size) <= left.size
+
+  spec taken = places.filter(place => place is not none)
+  open_or_taken(places)
+  prove every item in items { taken.has(item) or left.has(item) }
+  pigeonhole(items.keys(), item => some(item), taken + left.keys().map(item => some(item)))
+}
+
+proof fn open_or_taken<Item: Exact>(places: [Item?]) {
+  claim open_above(places, places.size) + places.count(place => place is not none) == places.size
+
+  prove every at in 0..=places.size {
+    open_above(places, at) + places[..at].count(place => place is not none) == at
   }
 }
 

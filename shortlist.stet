@@ -79,6 +79,7 @@ pub fn Learner.new(size: Size, max_steps: Size = 1) -> Learner<Item> {
 // items that look equally good, those that come first in `eligible` go first.
 pub fn Learner.show(edit self, eligible: [Item], pins: [Pin<Item>] = []) -> Showing<Item>
     fails BadPin {
+  claim never panics
   claim fails == not rules.can_honor(pins, eligible, @size)
   claim if succeeds { rules.is_sound(result.items, eligible, pins, @size) }
   claim if succeeds {
@@ -112,6 +113,7 @@ pub fn Learner.show_after(
   eligible: [Item],
   pins: [Pin<Item>] = [],
 ) -> Showing<Item> fails BadPin {
+  claim never panics
   claim fails == not rules.can_honor(pins, eligible, @size)
   claim if succeeds { rules.is_sound(result.items, eligible, pins, @size) }
   claim if succeeds and previous is some(seen) {
