@@ -40,9 +40,10 @@ pub fn next_list<Item: Key + Owned + Copy>(
   kept = carry_over(previous, unpinned, places)
   var row = starting_row(kept, unpinned, score)
   spec start = row
-  prove every item in start { unpinned.has(item) }
+
+  // This and the next step are quick to prove here, and unsteady if they're left for later.
+  prove every item in start { eligible.has(item) and not places.has(item) }
   path = order.improve(edit row, kept.size, max_steps, score)
-  prove every item in row { unpinned.has(item) }
   prove every item in row { eligible.has(item) and not places.has(item) }
   list = pinning.fill(places, row)
 

@@ -149,6 +149,7 @@ spec fn is_carried_over<Item: Key + Owned + Copy>(
   unpinned: Set<Item>,
   places: [Item?],
 ) -> Bool {
+  opaque
   (every from, item in previous {
     every at, place in kept {
       if place == item {
@@ -207,6 +208,7 @@ spec fn fills_with_the_best<Item: Key + Owned + Copy>(
   unpinned: Set<Item>,
   score: fn(Item) -> F64,
 ) -> Bool {
+  opaque
   kept.size <= row.size and every at, place in kept {
     if place is none {
       every other in unpinned {
@@ -257,6 +259,7 @@ spec fn lines_up_enough<Item: Key + Owned + Copy>(
   unpinned: Set<Item>,
   score: fn(Item) -> F64,
 ) -> Bool {
+  opaque
   every item in unpinned { row.has(item) or as_good_as(row, item, score) >= shown }
 }
 

@@ -73,6 +73,7 @@ pub spec fn is_forced<Item: Key + Owned + Copy>(
   eligible: [Item],
   pins: [Pin<Item>],
 ) -> Bool {
+  opaque
   is_distinct(row)
     and (every item in row { is_unpinned(item, eligible, pins) })
     and every from, item in before {
@@ -109,6 +110,7 @@ pub spec fn has_best_newcomers<Item: Key + Owned + Copy>(
   pins: [Pin<Item>],
   score: fn(Item) -> F64,
 ) -> Bool {
+  opaque
   every at, item in row {
     if not before.has(item) {
       every other in eligible {
@@ -128,6 +130,7 @@ pub spec fn is_best<Item: Key + Owned + Copy>(
   pins: [Pin<Item>],
   score: fn(Item) -> F64,
 ) -> Bool {
+  opaque
   every at, item in list {
     every other in eligible {
       if is_unpinned(item, eligible, pins) and is_unpinned(other, eligible, pins) {
@@ -144,6 +147,7 @@ pub spec fn passes_only_worse<Item: Exact>(
   last: [Item],
   score: fn(Item) -> F64,
 ) -> Bool {
+  opaque
   every from, passed in first {
     every to, item in last {
       if not first[..=from].has(item) and not last[..to].has(passed) { score(item) > score(passed) }
@@ -152,6 +156,7 @@ pub spec fn passes_only_worse<Item: Exact>(
 }
 
 pub spec fn is_stepwise<Item: Exact>(path: Path<Item>, score: fn(Item) -> F64) -> Bool {
+  opaque
   every i in 1..path.rows.size { is_step(path.rows[i - 1], path.rows[i], score) }
 }
 

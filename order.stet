@@ -146,6 +146,7 @@ pub spec fn are_the_best<Item: Exact>(
 
 // No item scores higher than one that's on show above it.
 pub spec fn is_settled<Item: Exact>(row: [Item], shown: Int, score: fn(Item) -> F64) -> Bool {
+  opaque
   every lower in 0..row.size {
     every upper in 0..min(lower, shown) { score(row[upper]) >= score(row[lower]) }
   }
