@@ -103,7 +103,6 @@ fn starting_row<Item: Key + Owned + Copy>(
   ranked = order.best(others, kept.size, score)
   gaps = kept.count(place => place is none)
   prove gaps == open_above(kept, kept.size)
-  prove every item in ranked { unpinned.has(item) and not kept.has(item) }
   var row = pinning.fill(kept, ranked)
   row.extend(ranked[gaps..])
   prove every item in ranked { row.has(item) }
@@ -180,13 +179,6 @@ fn carry_over<Item: Key + Owned + Copy>(
         } else {
           at >= position
         }
-      }
-    }
-
-    invariant every slot in kept {
-      if slot is some(item) {
-        unpinned.has(item)
-          and every later in next..staying.size { previous[staying[later]] != item }
       }
     }
 

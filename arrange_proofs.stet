@@ -107,20 +107,6 @@ proof fn open_places_are_unpinned<Item: Key + Owned + Copy>(
   }
 }
 
-// Both ways of counting put a position that's past the end of the list at or past the end of the
-// row.
-proof fn past_the_end<Item: Key + Owned + Copy>(
-  places: [Item?],
-  eligible: [Item],
-  pins: [Pin<Item>],
-  position: Int,
-) {
-  require position >= places.size
-  claim open_above(places, position) == open_above(places, places.size)
-  claim rules.unpinned_above(position, eligible, pins)
-    >= rules.unpinned_above(places.size, eligible, pins)
-}
-
 spec fn is_full_from<Item: Exact>(kept: [Item?], from: Int) -> Bool {
   every at in max(from, 0)..kept.size { kept[at] is not none }
 }
@@ -196,8 +182,6 @@ proof fn kept_items_are_forced<Item: Key + Owned + Copy>(
 
   prove every from in places.size..previous.size {
     open_above(places, from) == row.size and rules.unpinned_above(from, eligible, pins) >= row.size
-  } by {
-    past_the_end(places, eligible, pins, from)
   }
 }
 
@@ -237,8 +221,6 @@ proof fn gaps_hold_the_newcomers<Item: Key + Owned + Copy>(
   }
 
   claim movement.has_best_newcomers(row[..kept.size], previous, eligible, pins, score)
-
-  prove every at in 0..kept.size { row[..kept.size][..at] == row[..at] }
 }
 
 proof fn filled_from_the_top<Item: Exact>(kept: [Item?], ranked: [Item], row: [Item], count: Int) {
@@ -322,7 +304,6 @@ proof fn none_as_good_below<Item: Exact>(
   claim score(row[at]) >= score(rival) or as_good_as(row, rival, score) <= at
 
   count_join(row[..at], row[at..], item => score(item) >= score(rival))
-  count_range(row[at..], item => score(item) >= score(rival))
 }
 
 proof fn all_gaps_settle<Item: Key + Owned + Copy>(
@@ -367,8 +348,5 @@ proof fn best_row_makes_best_list<Item: Key + Owned + Copy>(
     }
   } by {
     filled_from_the_top(places, row, list, at)
-    prove if places[at] is none {
-      open_above(places, at) < open and row[..open][open_above(places, at)] == item
-    }
   }
 }

@@ -26,6 +26,7 @@ pub fn best<Item: Key + Owned + Copy>(
 // Takes up to `max_steps` steps toward the best order, each time the one that gains most. The first
 // `shown` items of the row are on show, and the rest are waiting. In a step, two neighbors on show
 // trade places, or the last of them gives way to the best that's waiting. A tie moves nothing.
+// Proofs get back the part on show after each step.
 pub fn improve<Item: Key + Owned + Copy>(
   edit row: List<Item>,
   shown: Size,
@@ -52,13 +53,14 @@ pub fn improve<Item: Key + Owned + Copy>(
 
   spec var path = Path<Item> { rows: [row[..shown]] }
   for steps in 0..max_steps {
+    // The path leads from the row that was given to the row as it is now, a step at a time.
     invariant path.rows.size == steps + 1
-    invariant if is_settled(old row, shown, score) { row == old row }
-    invariant path.rows[0] == (old row)[..shown] and path.rows[steps] == row[..shown]
-    invariant if rules.is_distinct(old row) { movement.is_stepwise(path, score) }
+      and path.rows[0] == (old row)[..shown]
+      and path.rows[steps] == row[..shown]
+      and (movement.is_stepwise(path, score) or not rules.is_distinct(old row))
+
     invariant if rules.is_distinct(old row) { is_within(old row, row, shown, steps) }
     invariant if rules.is_distinct(old row) { only_better_passed(old row, row, score) }
-    invariant differences(old row, row, shown) <= 2 * steps
 
     (upper, lower) = best_step(row.map(item => score(item)), shown) else {
       proof neighbors_settle_all(row, shown, score)
@@ -69,9 +71,6 @@ pub fn improve<Item: Key + Owned + Copy>(
 
     // An item that leaves waits at the front, so that it comes back before any that it ties with.
     row[upper..=lower].rotate_right(1)
-    proof if rules.is_distinct(old row) {
-      a_rise_passes_worse(old row, before, row, upper, lower, score)
-    }
 
     proof a_swap_changes_two(old row, before, row, upper, lower, shown)
     prove if rules.is_distinct(old row) {
@@ -110,10 +109,6 @@ fn best_step(scores: [F64], shown: Size) -> (Int, Int)? {
     } else {
       most_gain == 0.0
         and (shown == 0 or every at in 1..lower { not (scores[at] > scores[min(at, shown) - 1]) })
-    }
-
-    invariant if step is some((to, from)) {
-      every passed in to..from { not (scores[passed] >= scores[from]) }
     }
 
     invariant shown == 0

@@ -31,29 +31,6 @@ spec fn is_ahead<Item: Exact>(row: [Item], item: Item, other: Item) -> Bool {
   (row.find(item) else row.size) < (row.find(other) else row.size)
 }
 
-proof fn a_rise_passes_worse<Item: Exact>(
-  start: [Item],
-  before: [Item],
-  after: [Item],
-  upper: Int,
-  lower: Int,
-  score: fn(Item) -> F64,
-) {
-  require 0 <= upper < lower < before.size and after.size == before.size
-  require after[upper] == before[lower]
-  require every at in 0..after.size {
-    if upper < at <= lower {
-      after[at] == before[at - 1]
-    } else {
-      at == upper or after[at] == before[at]
-    }
-  }
-
-  require every passed in upper..lower { score(before[lower]) > score(before[passed]) }
-  require only_better_passed(start, before, score)
-  claim only_better_passed(start, after, score)
-}
-
 proof fn passing_carries_to_shown<Item: Exact>(
   start: [Item],
   row: [Item],

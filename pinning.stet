@@ -148,16 +148,11 @@ pub proof fn enough_are_left<Item: Key + Owned + Copy>(
 
   spec taken = places.filter(place => place is not none)
   open_or_taken(places)
-  prove every item in items { taken.has(item) or left.has(item) }
   pigeonhole(items.keys(), item => some(item), taken + left.keys().map(item => some(item)))
 }
 
 proof fn open_or_taken<Item: Exact>(places: [Item?]) {
   claim open_above(places, places.size) + places.count(place => place is not none) == places.size
-
-  prove every at in 0..=places.size {
-    open_above(places, at) + places[..at].count(place => place is not none) == at
-  }
 }
 
 pub spec fn has_no_repeats<Item: Exact>(places: [Item?]) -> Bool {
