@@ -1,3 +1,5 @@
+import codec
+
 const letters: List<Text> = ["a", "b", "c", "d", "e", "f"]
 
 test "the first list follows the order of the eligible items" {
@@ -201,11 +203,26 @@ test "the saved form doesn't change" {
   var learner = Learner<Text>.new(2)
   learner.record(learner.show(letters), chosen: 1)
   expect json.encode(learner) == saved
+  expect codec.hex(bytes.encode(learner))
+    == "850728149e21c5fbd2fcfa6241614162644161822c4be88100014162822c4be8810100010102"
 }
 
 test "damaged data is refused" {
   expect json.try_decode<Showing<Text>>(`["a","b","a"]`) is none
   expect json.try_decode<Learner<Text>>(saved.replace(`"chosen":1`, `"chosen":-1`)) is none
+  expect json.try_decode<Learner<Text>>(saved.replace(`["a","b"]`, `["a","a"]`)) is none
+
+  distinct: List<Text> = ["a", "b"]
+  repeated: List<Text> = ["a", "b", "a"]
+  expect bytes.try_decode<Showing<Text>>(bytes.encode(distinct))?.items == distinct
+  expect bytes.try_decode<Showing<Text>>(bytes.encode(repeated)) is none
+}
+
+// The proofs rule out a panic, but not a call that takes too long or fills the memory.
+test "the largest size and number of steps cost no more than the items do" {
+  var learner = Learner<Text>.new(size: 1 << 56, max_steps: 1 << 56)
+  learner.record(learner.show(["a", "b", "c"]), chosen: 2)
+  expect learner.show(["a", "b", "c"]).items == ["c", "a", "b"]
 }
 
 // The saved learner above, with another count in place of a 1.
