@@ -10,6 +10,10 @@
   filled like any other.
 - **What if too few items are eligible to reach a pin's place?** The call is refused, since any list
   would have a gap, or lack the pinned item, or have it in the wrong place.
+- **What if a count can't grow?** Only damaged saved data gets near the limit, 2^56. Such a learner
+  still loads and shows lists, but a report that would pass the limit is refused. Capping the count
+  would break rule 2 silently, and a lower limit on loading would let a learner be saved that can't
+  be loaded.
 
 ## Rules that must always hold
 1. An item below the one that I chose is never credited or penalized.
@@ -20,6 +24,7 @@
 6. The list never moves further between showings than the limit allows, unless eligibility or pins
    force it to.
 7. A call that's refused changes nothing.
+8. As far as rule 6 allows, the list moves toward the higher estimates, and no step goes the other way.
 
 ## Other rules
 - An item that's listed twice as eligible counts once, and so does a pin that's given twice.

@@ -35,7 +35,7 @@ package reads no clock, file or random numbers, so the same calls always give th
 | `Learner<Item>.new(size, max_steps = 1)` | Makes a learner whose lists have up to `size` items. |
 | `show(eligible, pins = [])` | Returns the next `Showing`, whose `items` stay close to the last one's. |
 | `show_after(previous, eligible, pins = [])` | The same, for people who share a learner. Pass the last showing that this person saw, or `none`. |
-| `record(showing, chosen)` | Learns from the position that was chosen, or from `none`. It fails with `NoSuchPosition` if that showing had no such position. |
+| `record(showing, chosen)` | Learns from the position that was chosen, or from `none`. It fails with `NoSuchPosition` if that showing had no such position, or with `CountIsFull` (see Saving). |
 | `tally(item)` | Says how often an item was `chosen` and `passed_over`. |
 | `optimistic_appeal(item)` | Returns the number that an item is ranked by, from 0 to 1. |
 | `forget(item)` | Drops what's known about an item. |
@@ -65,22 +65,45 @@ near. `record` fails with `CountIsFull` if it would.
 1,000 and 0.4 s for a million.
 
 ## What's proved
-These hold for every call that returns. They're checked here for Text items.
+These are checked here for Text or Int items. They assume that memory and time don't run out.
+
+**Feedback**
 - Recording a choice adds one to the chosen item's `chosen`, and one to `passed_over` for each item
   above it in the showing that you pass, whatever has been shown since. No other tally changes, so
   items below the choice are never credited or penalized.
+- A new learner has no tallies, and `forget` clears one item's and no other.
+
+**Lists**
 - A list holds only eligible items, each at most once, with each eligible pinned item in its place. It
   has `size` items, or all that are eligible if there are fewer.
+- Every list is at most `max_steps` steps from the one that eligibility and pins force, even when a pin
+  is new or the list gets shorter. In that forced list, the previous items that are still eligible and
+  unpinned keep their order. One moves down only if a pin or another of them pushes it, and up only to
+  keep them on the list. One leaves only if those above it fill the list. The places that are left go
+  to the other items with the highest estimates, best first.
+- Each step raises an item past one with a lower estimate. A list takes all of its `max_steps`, unless
+  fewer put its unpinned places in the best order. However many it takes, an item only gets ahead of
+  one that it was behind in the forced list if its estimate is higher, so ties stay in order.
+- A first list, or one after an empty list, has its unpinned places in the best order at once. That
+  includes `show_after(none, …)`, whatever `show` last returned.
 - Unless the list gets shorter or a pin is new, no item that's still eligible moves more than
   `max_steps` unpinned places, where being off the list counts as just below its end. At most
   2 × `max_steps` of those items move at all.
+
+**Refusals**
 - `show`, `show_after` and `record` fail exactly for the reasons above, and then change nothing.
-- `record` never panics, whatever counts were loaded.
+- None of them panics, whatever counts were loaded.
+
+The proofs take "estimate" and "best" from `optimistic_appeal`. Of that number, they show only that
+it's at most 1, that it isn't NaN, and that it's 1 for an item that was never passed over.
 
 ## What's only tested
-- The estimate, that lists move toward the best order, and that they settle on the best items for
+- That the estimate is the Wilson bound and is above 0, and that lists settle on the best items for
   simulated people.
-- That a list moves by exactly the kinds of step above, and where items go when a change is forced.
-- Saving and loading.
+- Which step a list takes when several would improve it, and the order of new items that tie.
+  tests/model.tests compares whole lists with those of a plain model.
+- Which error a refused call gives, and that `tally` reads the right item's counts.
+- Saving and loading, in JSON and in bytes.
 
-Three indexes are checked at run time.
+When a showing or a learner is loaded, it's checked at run time for a repeated item and for a count
+that's out of range. Its counts aren't checked against each other.
