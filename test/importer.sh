@@ -13,6 +13,7 @@ cat > src/main.stet <<'END'
 import local/shortlist { Learner, Pin }
 
 type Topic = billing | page(Int) | search(Text)
+data Article { id: Int, language: Text }
 
 fn does_a_pick_rise<Item: Key + Owned + Copy>(first: Item, second: Item) -> Bool {
   var learner = Learner<Item>.new(2)
@@ -23,9 +24,26 @@ fn does_a_pick_rise<Item: Key + Owned + Copy>(first: Item, second: Item) -> Bool
 }
 
 fn main() {
-  Console.print("{does_a_pick_rise<Topic>(:billing, :page(2))}")
+  answers = [
+    does_a_pick_rise<Topic>(:billing, :page(2)),
+    does_a_pick_rise(Article { id: 1, language: "en" }, Article { id: 1, language: "fr" }),
+    does_a_pick_rise<(Text, Int)>(("page", 1), ("page", 2)),
+    does_a_pick_rise<Int?>(none, 1),
+    does_a_pick_rise<List<Text>>([], ["file", "open"]),
+    does_a_pick_rise<Text>("", "open"),
+  ]
+
+  Console.print("{answers.all(answer => answer)}")
 }
 END
+
+# A proof that's found for one type of item may not be found for another. So a program that makes no
+# claims must be left with nothing to prove, and then no type can stop its release.
+stet prove > "$work/proved" 2>&1 || { cat "$work/proved"; exit 1; }
+if grep '^Proved' "$work/proved"; then
+  echo 'The program had to prove claims of the package. Has a pub fn got a `proved require`?'
+  exit 1
+fi
 
 stet release
 test "$(out/main)" = true
