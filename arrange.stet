@@ -9,7 +9,7 @@ import ./rules
 
 // Starts from the previous list, makes the changes that eligibility and pins force, and then takes
 // up to `max_steps` steps toward the best order.
-pub fn next_list<Item: Key + Owned + Copy>(
+internal fn next_list<Item: Key + Owned + Copy>(
   previous: [Item],
   eligible: [Item],
   pins: [Pin<Item>],

@@ -6,7 +6,7 @@ import ./movement { Path }
 import ./rules
 
 // Returns the `count` items that score highest, best first. Items that tie keep their order.
-pub fn best<Item: Key + Owned + Copy>(
+internal fn best<Item: Key + Owned + Copy>(
   items: [Item],
   count: Size,
   score: fn(Item) -> F64,
@@ -27,7 +27,7 @@ pub fn best<Item: Key + Owned + Copy>(
 // `shown` items of the row are on show, and the rest are waiting. In a step, two neighbors on show
 // trade places, or the last of them gives way to the best that's waiting. A tie moves nothing.
 // Proofs get back the part on show after each step.
-pub fn improve<Item: Key + Owned + Copy>(
+internal fn improve<Item: Key + Owned + Copy>(
   edit row: List<Item>,
   shown: Size,
   max_steps: Size,

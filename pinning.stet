@@ -24,7 +24,7 @@ pub BadPin is Shown {
 }
 
 // Refuses pins that are wrong whatever is eligible, so that the mistake shows on the first call.
-pub fn check<Item: Key + Owned + Copy>(pins: [Pin<Item>], size: Size) fails BadPin {
+internal fn check<Item: Key + Owned + Copy>(pins: [Pin<Item>], size: Size) fails BadPin {
   claim fails == not rules.are_consistent(pins, size)
 
   for at, pin in pins {
@@ -43,7 +43,7 @@ pub fn check<Item: Key + Owned + Copy>(pins: [Pin<Item>], size: Size) fails BadP
 
 // Returns a place for each item that the list will have. Each holds its pinned item, or none if
 // it's open.
-pub fn reserve<Item: Key + Owned + Copy>(
+internal fn reserve<Item: Key + Owned + Copy>(
   pins: [Pin<Item>],
   eligible: Set<Item>,
   size: Size,
@@ -82,7 +82,7 @@ pub fn reserve<Item: Key + Owned + Copy>(
 }
 
 // Puts the items in the open places, from the top. There must be enough of them.
-pub fn fill<Item: Key + Owned + Copy>(places: [Item?], items: [Item]) -> List<Item> {
+internal fn fill<Item: Key + Owned + Copy>(places: [Item?], items: [Item]) -> List<Item> {
   proved require open_above(places, places.size) <= items.size
   claim result.size == places.size
   claim every position, place in places {
