@@ -243,6 +243,7 @@ pub fn Learner.tally(self, item: Item) -> Tally { @tallies.get(item) else Tally 
 // reaches it may plausibly have of choosing it.
 pub fn Learner.optimistic_appeal(self, item: Item) -> F64 {
   claim result <= 1.0
+  claim if @tally(item).passed_over == 0 { result == 1.0 }
 
   @tally(item).optimistic_appeal(@reports)
 }
