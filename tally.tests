@@ -35,6 +35,10 @@ test "rounding doesn't lift a huge tally above an item that nobody has reached" 
   expect appeal(72_057_594_037_927_925, 6, 18_887_325_950_645_849) == 1.0
 }
 
+test "rounding doesn't mark down an item that a report didn't reach" {
+  expect appeal(16_374, 1, 1_049_549_322) >= appeal(16_374, 1, 1_049_549_321)
+}
+
 // The Wilson bound is the chance that puts the rate so far exactly z standard errors below it.
 test "the estimate solves Wilson's equation" (chosen: u16, passed: u16, reports: Size) {
   reached = F64(chosen) + F64(passed) + 1.0
