@@ -31,6 +31,15 @@ test "a pick never hurts, and a pass always does" (chosen: u16, passed: u16, rep
   expect appeal(chosen, Int(passed) + 1, reports) < before
 }
 
+type Count = Int where 0 <= it <= (1 << 56) - 100
+
+test "nothing but a pass lowers an estimate" (chosen: Count, passed: Size, reports: Count) {
+  for more in 0..100 {
+    expect appeal(chosen, passed, reports + more + 1) >= appeal(chosen, passed, reports + more)
+    expect appeal(chosen + more + 1, passed, reports) >= appeal(chosen + more, passed, reports)
+  }
+}
+
 test "rounding doesn't lift a huge tally above an item that nobody has reached" {
   expect appeal(72_057_594_037_927_925, 6, 18_887_325_950_645_849) == 1.0
 }
