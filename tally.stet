@@ -14,13 +14,15 @@ pub fn Tally.optimistic_appeal(self, reports: Size) -> F64 {
   claim result <= 1.0  // So it isn't NaN, and any two estimates can be compared.
   claim if @passed_over == 0 { result == 1.0 }
 
-  if @passed_over == 0 { return 1.0 }  // The formula gives this too, but for rounding.
+  if @passed_over == 0 { return 1.0 }
 
+  // Wilson's equation is solved for the square root of the odds against being chosen. In this form,
+  // a pick or a report moves each term only one way, so rounding can't turn a gain into a loss.
   chosen = F64(@chosen)
-  reached = chosen + F64(@passed_over)
+  passed = F64(@passed_over)
   z_squared = F64(reports + 2).ln()
-  variance = chosen * F64(@passed_over) / reached
-  margin = (z_squared * (variance + z_squared / 4.0)).sqrt()
-  estimate = (chosen + z_squared / 2.0 + margin) / (reached + z_squared)
-  if estimate < 1.0 { estimate } else { 1.0 }  // With huge counts, rounding can take it past 1.
+  doubt = z_squared * (chosen + passed)
+  root = 2.0 * passed / (doubt.sqrt() + (doubt + 4.0 * chosen * passed).sqrt())
+  estimate = 1.0 / (1.0 + root * root)
+  if estimate < 1.0 { estimate } else { 1.0 }  // This is for the prover, which can't follow `ln`.
 }
