@@ -158,6 +158,12 @@ pub fn Learner.record(edit self, showing: Showing<Item>, chosen: Int?)
 
   claim never panics
   claim fails == (is_outside or not (old self).counts_would_fit(showing.items, passed))
+  claim if is_outside {
+    fails NoSuchPosition { position: passed, size: showing.items.size }
+  } else {
+    succeeds or fails CountIsFull {}
+  }
+
   claim if fails { identical(self, old self) }
   claim if succeeds {
     identical(self, Learner { ..old self, reports: @reports, tallies: @tallies })

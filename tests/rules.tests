@@ -22,7 +22,11 @@ type Diary { entries: List<(Item, Bool)> = [] }
 fn Diary.report(edit self, edit learner: Learner<Item>, showing: Showing<Item>, chosen: Int?) {
   if chosen is some(position) and showing.items.get(position) is none {
     before = copy learner
-    expect learner.record(showing, chosen) fails shortlist.NoSuchPosition { .. }
+    expect learner.record(showing, chosen) fails shortlist.NoSuchPosition {
+      position,
+      size: showing.items.size,
+    }
+
     expect learner == before
     return
   }
@@ -38,6 +42,23 @@ fn can_honor(pins: [Pin<Item>], eligible: [Item], size: Int) -> Bool {
       and (pin.position < eligible.size or not eligible.has(pin.item))
       and pins.all(other => (other.item == pin.item) == (other.position == pin.position))
   )
+}
+
+// Says whether the pins really have the fault that the error names.
+fn is_true_of(error: shortlist.BadPin, pins: [Pin<Item>], eligible: [Item], size: Int) -> Bool {
+  match error {
+    :outside_list(at, limit) =>
+      limit == size and not (0 <= at < size) and pinned_at(pins, at).size > 0
+    :two_items(at) => pinned_at(pins, at).size > 1
+    :two_positions(first, second) =>
+      first != second and pinned_at(pins, first).has_any(pinned_at(pins, second))
+    :too_few_items(at, count) =>
+      count == eligible.size and at >= count and pinned_at(pins, at).has_any(Set.of(eligible))
+  }
+}
+
+fn pinned_at(pins: [Pin<Item>], position: Int) -> Set<Item> {
+  Set.of(pins.filter(pin => pin.position == position).map(pin => pin.item))
 }
 
 // Returns every row that's at most `steps` steps from this one.
@@ -71,6 +92,10 @@ fn checked_show(
   if not can_honor(pins, eligible, learner.size) {
     before = copy learner
     expect learner.show(eligible, pins) fails _
+    _ = learner.show(eligible + eligible, pins) catch e {
+      expect is_true_of(e, pins, eligible, learner.size)
+    }
+
     expect learner == before
     return none
   }
@@ -140,4 +165,15 @@ test "every history keeps the rules" (size: Small, limit: Small, steps: List<Ste
       expect learner.tally(item).passed_over == diary.entries.count(entry => entry == (item, false))
     }
   }
+}
+
+test "a refusal names a fault that the pins really have" {
+  eligible = Item.all[..each(0..4)]
+  pins = [
+    Pin<Item> { item: :a, position: each(-1..=5) },
+    Pin<Item> { item: each(Item.a, Item.b), position: each(-1..=5) },
+  ]
+
+  var learner = Learner<Item>.new(4)
+  _ = checked_show(edit learner, [], eligible, pins)
 }
