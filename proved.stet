@@ -1,10 +1,24 @@
 // Laws that compare several calls. None of this is compiled.
 
-import ./shortlist { Learner }
+import bytes
+import json
+import ./shortlist { Learner, Showing }
 
 // Only an item's tally and the number of reports decide its estimate. So an item that sits below
 // the choice fares just as it would have if it hadn't been shown.
 pub proof fn being_shown_costs_nothing(one: Learner<Text>, other: Learner<Text>, a: Text, b: Text) {
   require one.reports == other.reports and one.tally(a) == other.tally(b)
   claim one.optimistic_appeal(a) == other.optimistic_appeal(b)
+}
+
+// A showing that's saved until the choice is known comes back as the list that was shown.
+pub proof fn a_showing_reads_back(showing: Showing<Text>) {
+  claim json.try_decode<Showing<Text>>(json.encode(showing)) == showing
+  claim bytes.try_decode<Showing<Text>>(bytes.encode(showing)) == showing
+}
+
+// Nothing that was learned is lost by saving it.
+pub proof fn a_learner_reads_back(learner: Learner<Text>) {
+  claim json.try_decode<Learner<Text>>(json.encode(learner)) == learner
+  claim bytes.try_decode<Learner<Text>>(bytes.encode(learner)) == learner
 }
