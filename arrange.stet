@@ -99,6 +99,7 @@ fn starting_row<Item: Key + Owned + Copy>(
   left = unpinned.filter(item => not kept.has(item))
   others = left.keys()
   prove rules.is_distinct(others)
+  prove every item in unpinned { kept.has(item) or others.has(item) }
   proof pinning.enough_are_left(unpinned, kept, left)
   ranked = order.best(others, kept.size, score)
   gaps = kept.count(place => place is none)
@@ -106,20 +107,8 @@ fn starting_row<Item: Key + Owned + Copy>(
   var row = pinning.fill(kept, ranked)
   row.extend(ranked[gaps..])
   prove every item in ranked { row.has(item) }
-  prove every item in unpinned {
-    if not row.has(item) { as_good_as(row, item, score) >= kept.size }
-  } by {
-    count_as_good(ranked, row, item, score)
-  }
-
-  prove every at, place in kept {
-    if place is none {
-      every item in ranked[..open_above(kept, at)] { row[..at].has(item) }
-    }
-  } by {
-    filled_from_the_top(kept, ranked, row, at)
-  }
-
+  proof the_rest_are_no_better(row, kept, unpinned, others, ranked, score)
+  proof gaps_get_the_best(row, kept, unpinned, others, ranked, score)
   row
 }
 

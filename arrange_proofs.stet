@@ -183,6 +183,27 @@ proof fn kept_items_are_forced<Item: Key + Owned + Copy>(
   prove every from in places.size..previous.size {
     open_above(places, from) == row.size and rules.unpinned_above(from, eligible, pins) >= row.size
   }
+
+  // No gap holds a previous item.
+  prove every at, item in row {
+    if previous.has(item) { kept[at] == item }
+  }
+
+  // So they're in the order that they were kept in. Some types of item need this spelled out.
+  prove every from, item in previous {
+    every above in 0..from {
+      if row.find(item) is some(at) and unpinned.has(previous[above]) {
+        row[..at].has(previous[above])
+      }
+    }
+  } by {
+    if row.find(item) is some(place) {
+      prove kept[place] == item
+      prove if unpinned.has(previous[above]) {
+        any slot in 0..place { kept[slot] == previous[above] }
+      }
+    }
+  }
 }
 
 // Each gap has the best item that isn't kept, and isn't in a higher gap.
@@ -199,6 +220,32 @@ spec fn fills_with_the_best<Item: Key + Owned + Copy>(
         score(row[at]) >= score(other) or kept.has(other) or row[..at].has(other)
       }
     }
+  }
+}
+
+proof fn gaps_get_the_best<Item: Key + Owned + Copy>(
+  row: [Item],
+  kept: [Item?],
+  unpinned: Set<Item>,
+  others: [Item],
+  ranked: [Item],
+  score: fn(Item) -> F64,
+) {
+  require every item in unpinned { kept.has(item) or others.has(item) }
+  require order.are_the_best(ranked, others, score)
+  require kept.size <= row.size and open_above(kept, kept.size) <= ranked.size
+  require every at, place in kept {
+    if place is none { ranked.get(open_above(kept, at)) == row[at] }
+  }
+
+  claim fills_with_the_best(row, kept, unpinned, score)
+
+  prove every at, place in kept {
+    if place is none {
+      every item in ranked[..open_above(kept, at)] { row[..at].has(item) }
+    }
+  } by {
+    filled_from_the_top(kept, ranked, row, at)
   }
 }
 
@@ -247,6 +294,34 @@ spec fn lines_up_enough<Item: Key + Owned + Copy>(
 
 spec fn as_good_as<Item: Exact>(row: [Item], rival: Item, score: fn(Item) -> F64) -> Int {
   row.count(item => score(item) >= score(rival))
+}
+
+proof fn the_rest_are_no_better<Item: Key + Owned + Copy>(
+  row: [Item],
+  kept: [Item?],
+  unpinned: Set<Item>,
+  others: [Item],
+  ranked: [Item],
+  score: fn(Item) -> F64,
+) {
+  require every item in unpinned { kept.has(item) or others.has(item) }
+  require order.are_the_best(ranked, others, score)
+  require rules.is_distinct(ranked) and ranked.size == min(kept.size, others.size)
+  require every item in ranked { others.has(item) and row.has(item) }
+  require every place in kept {
+    if place is some(item) { row.has(item) }
+  }
+
+  claim lines_up_enough(row, kept.size, unpinned, score)
+
+  // If an item wasn't ranked, there were more than enough others, and each that was is as good.
+  prove every rival in unpinned {
+    if not row.has(rival) { as_good_as(row, rival, score) >= kept.size }
+  } by {
+    prove others.has(rival) and not ranked.has(rival)
+    pigeonhole(ranked + [rival], item => item, others)
+    count_as_good(ranked, row, rival, score)
+  }
 }
 
 proof fn count_as_good<Item: Exact>(

@@ -19,6 +19,9 @@ internal fn best<Item: Key + Owned + Copy>(
 
   var ranked = copy items
   ranked.sort_by(item => -score(item))
+
+  // Without this, some importers can't prove `are_the_best` for their type of item.
+  proof the_first_are_the_best(ranked, items, min(count, items.size), score)
   ranked.truncate(count)
   ranked
 }

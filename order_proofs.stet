@@ -2,6 +2,21 @@
 
 part of order
 
+proof fn the_first_are_the_best<Item: Exact>(
+  ranked: [Item],
+  items: [Item],
+  count: Int,
+  score: fn(Item) -> F64,
+) {
+  require 0 <= count <= ranked.size
+  require every item in items { ranked.has(item) }
+  require every lower in 0..ranked.size {
+    every upper in 0..=lower { score(ranked[upper]) >= score(ranked[lower]) }
+  }
+
+  claim are_the_best(ranked[..count], items, score)
+}
+
 proof fn neighbors_settle_all<Item: Exact>(row: [Item], shown: Int, score: fn(Item) -> F64) {
   require shown <= row.size
   require shown <= 0
