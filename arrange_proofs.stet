@@ -198,6 +198,7 @@ proof fn kept_items_are_forced<Item: Key + Owned + Copy>(
     }
   } by {
     if row.find(item) is some(place) {
+      // It's where it was kept, so what's known of `kept` applies.
       prove kept[place] == item
       prove if unpinned.has(previous[above]) {
         any slot in 0..place { kept[slot] == previous[above] }
@@ -318,6 +319,7 @@ proof fn the_rest_are_no_better<Item: Key + Owned + Copy>(
   prove every rival in unpinned {
     if not row.has(rival) { as_good_as(row, rival, score) >= kept.size }
   } by {
+    // The rival is one more than those ranked, so the ranking didn't run short.
     prove others.has(rival) and not ranked.has(rival)
     pigeonhole(ranked + [rival], item => item, others)
     count_as_good(ranked, row, rival, score)
