@@ -14,9 +14,21 @@
   still loads and shows lists, but a report that would pass the limit is refused. Capping the count
   would break rule 2 silently, and a lower limit on loading would let a learner be saved that can't
   be loaded.
+- **May an item's estimate rise while it's below the choice?** Its tally doesn't change, but every
+  report makes all the estimates a little more optimistic, and the less known ones more so. So two
+  items that nobody reaches can trade places in time. Fixed optimism would stop that, but then an item
+  with an unlucky start might never be tried again.
+- **Should a showing count only once?** Every report counts, even a repeat, or one of a showing that
+  was forged or came from another learner. Refusing those would take an id on each showing, and a
+  record of the unreported ones that grows or expires.
+- **Should old feedback fade?** It doesn't, so a learner with a long past is slow to follow a change
+  of tastes, unless the caller uses `forget`. Fading would change the tallies of unseen items.
+- **Should loading be stricter?** A tally may be larger than the number of reports, and a count that's
+  missing from a tally's JSON reads as 0. That lets a user seed a learner by hand, but hides some
+  damage. Refusing either would reject files that load today.
 
 ## Rules that must always hold
-1. An item below the one that I chose is never credited or penalized.
+1. An item below the one that I chose is never credited or penalized, and its estimate never falls.
 2. The item that I chose is credited once, and each one above it is passed over once.
 3. A list holds only eligible items, each at most once, and is as full as they allow.
 4. An eligible item that's pinned is in its place.

@@ -62,15 +62,20 @@ your server if its viewer might forge one. A count can't pass 2^56, which only d
 near. `record` fails with `CountIsFull` if it would.
 
 **Speed.** A `show` sorts the eligible items. On one core, that took 6 µs for 20 of them, 0.15 ms for
-1,000 and 0.4 s for a million.
+1,000 and 0.4 s for a million. It's made for short lists: the time also grows with `size` times the
+number eligible, and with `size` for each step. Reordering a whole list in one showing took 2 ms for
+100 places, and 3 s for 1,000.
 
 ## What's proved
-These are checked here for Text or Int items. They assume that memory and time don't run out.
+These are checked here for Text or Int items. They assume that memory and time don't run out. Your
+program only proves them again, for its own type of item, if one of its claims relies on them.
 
 **Feedback**
 - Recording a choice adds one to the chosen item's `chosen`, and one to `passed_over` for each item
   above it in the showing that you pass, whatever has been shown since. No other tally changes, so
   items below the choice are never credited or penalized.
+- Only an item's tally and the number of reports decide its estimate. So one that's below the choice
+  fares just as if it hadn't been shown.
 - A new learner has no tallies, and `forget` clears one item's and no other.
 
 **Lists**
@@ -86,24 +91,33 @@ These are checked here for Text or Int items. They assume that memory and time d
   one that it was behind in the forced list if its estimate is higher, so ties stay in order.
 - A first list, or one after an empty list, has its unpinned places in the best order at once. That
   includes `show_after(none, …)`, whatever `show` last returned.
-- Unless the list gets shorter or a pin is new, no item that's still eligible moves more than
+- Unless the list gets shorter or a pin is new, no previous item that's still eligible moves more than
   `max_steps` unpinned places, where being off the list counts as just below its end. At most
-  2 × `max_steps` of those items move at all.
+  2 × `max_steps` of those items move at all. A new item can appear anywhere, even at the top, in
+  place of one that's no longer eligible.
 
 **Refusals**
 - `show`, `show_after` and `record` fail exactly for the reasons above, and then change nothing.
+- `record`'s error names the right reason, position and size.
 - None of them panics, whatever counts were loaded.
 
-The proofs take "estimate" and "best" from `optimistic_appeal`. Of that number, they show only that
-it's at most 1, that it isn't NaN, and that it's 1 for an item that was never passed over.
+**Saving**
+- A learner or a showing that's written as JSON or bytes reads back equal to what was written.
+
+The proofs take "estimate" and "best" from `optimistic_appeal`. Of that number's value, they show only
+that it's 1 for an item that was never passed over, and that it's never NaN or over 1, which the code
+ensures by capping it.
 
 ## What's only tested
-- That the estimate is the Wilson bound and is above 0, and that lists settle on the best items for
-  simulated people.
+- That the estimate is the Wilson bound and is above 0, that a report only lowers it by passing the
+  item over, and that lists settle on the best items for simulated people.
 - Which step a list takes when several would improve it, and the order of new items that tie.
   tests/model.tests compares whole lists with those of a plain model.
-- Which error a refused call gives, and that `tally` reads the right item's counts.
-- Saving and loading, in JSON and in bytes.
+- Which `BadPin` a refused list gives.
+- That the saved forms stay the same from one version to the next.
+- That a program with its own type of item can be released (test/importer.sh), and can rely on the
+  claims (test/relying.sh). slow/item_types.sh tries the second for nine types.
 
 When a showing or a learner is loaded, it's checked at run time for a repeated item and for a count
-that's out of range. Its counts aren't checked against each other.
+that's out of range. Its counts aren't checked against each other, and a tally's count that's missing
+from the JSON reads as 0.
