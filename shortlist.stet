@@ -233,6 +233,19 @@ spec fn Learner.counts_would_fit(self, list: [Item], passed: Int) -> Bool {
   }
 }
 
+// Halves every tally once, so that old feedback counts for less and items off the list get another
+// try. An item that's left with nothing is forgotten.
+pub fn Learner.fade(edit self) {
+  claim never panics
+  claim identical(self, Learner { ..old self, tallies: @tallies })
+  claim every item: Item { @tally(item) == (old self).tally(item).halved() }
+  claim every item: Item { @tally(item).is_within((old self).tally(item)) }
+  claim every _, counts in @tallies { counts.total() > 0 }
+
+  for _, edit counts in @tallies { counts = counts.halved() }
+  @tallies.retain((_, counts) => counts.total() > 0)
+}
+
 // Drops what's known about an item that's gone for good, which frees its memory, or about one that
 // has changed, which gives it a fresh start.
 pub fn Learner.forget(edit self, item: Item) {

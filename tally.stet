@@ -4,6 +4,30 @@
 // here.
 pub data Tally { chosen: Size = 0, passed_over: Size = 0 }
 
+// Returns the number of picks and passes together.
+pub fn Tally.total(self) -> Int { @chosen + @passed_over }
+
+// Returns half of the tally, rounded in the item's favor. A lone pick would then last forever, so a
+// total of 1 becomes nothing.
+internal fn Tally.halved(self) -> Tally {
+  claim if @chosen + @passed_over == 1 {
+    result == Tally {}
+  } else {
+    0 <= 2 * result.chosen - @chosen <= 1 and 0 <= @passed_over - 2 * result.passed_over <= 1
+  }
+
+  // So any tally comes to nothing in time.
+  claim result.total() < @total() or @total() == 0
+
+  if @total() == 1 { return Tally {} }
+  Tally { chosen: (@chosen + 1) / 2, passed_over: @passed_over / 2 }
+}
+
+// Neither count is higher than the other tally's.
+pub spec fn Tally.is_within(self, other: Tally) -> Bool {
+  @chosen <= other.chosen and @passed_over <= other.passed_over
+}
+
 // Returns the highest chance of being chosen, once reached, that the tally leaves plausible. That's
 // the top of its Wilson score interval, from 0 to 1, and it's 1 for an item that nobody has
 // reached.

@@ -62,3 +62,25 @@ test "any counts that can be loaded give an estimate" (chosen: Size, passed: Siz
   expect 0.0 < estimate <= 1.0
   if passed > chosen { expect estimate < 1.0 }
 }
+
+fn is_no_worse_halved(chosen: Size, passed_over: Size, reports: Size) -> Bool {
+  Tally { chosen, passed_over }.halved().optimistic_appeal(reports)
+    >= appeal(chosen, passed_over, reports)
+}
+
+test "halving never lowers an estimate" (chosen: Size, passed: Size, reports: Size) {
+  expect is_no_worse_halved(chosen, passed, reports)
+}
+
+// Small counts are rounded most by halving, and those past 2^53 by becoming floats.
+test "halving doesn't lower the estimate for small counts, or those near a power of two" {
+  reports = each(0, 1000, 1 << 56)
+  var counts = List.filled_by(100, count => count)
+  for power in 7..=56 {
+    for offset in -3..=3 { counts.push_unique(min((1 << power) + offset, 1 << 56)) }
+  }
+
+  for chosen in counts {
+    for passed in counts { expect is_no_worse_halved(chosen, passed, reports) }
+  }
+}

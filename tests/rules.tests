@@ -13,11 +13,26 @@ type Step =
   | pin(Item, Position)
   | unpin_all
   | forget(Item)
+  | fade
   | report(which: u8, chosen: Position?)
   | show_and_report(chosen: Position?)
 
 // What people did: each item that they reached, and whether they chose it.
 type Diary { entries: List<(Item, Bool)> = [] }
+
+fn Diary.total(self, item: Item) -> Int { @entries.count(entry => entry.0 == item) }
+
+// Strikes out an item's even-numbered picks and its odd-numbered passes. A lone
+// entry goes either way.
+fn Diary.halve(edit self, item: Item) {
+  var kept = List<(Item, Bool)>()
+  for at, entry in @entries {
+    is_odd = @entries[..=at].count(other => other == entry) % 2 == 1
+    if entry.0 != item or (is_odd == entry.1 and @total(item) > 1) { kept.push(entry) }
+  }
+
+  @entries = kept
+}
 
 fn Diary.report(edit self, edit learner: Learner<Item>, showing: Showing<Item>, chosen: Int?) {
   if chosen is some(position) and showing.items.get(position) is none {
@@ -148,6 +163,10 @@ test "every history keeps the rules" (size: Small, limit: Small, steps: List<Ste
       :forget(item) => {
         learner.forget(item)
         diary.entries.retain(entry => entry.0 != item)
+      }
+      :fade => {
+        learner.fade()
+        for item in Item.all { diary.halve(item) }
       }
       :report(which, chosen) => if not showings.is_empty() {
         diary.report(edit learner, showings[Int(which) % showings.size], chosen)
