@@ -32,13 +32,21 @@ pub Showing<Item: Key + Owned + Copy> is StandIn {
   }
 }
 
+// The largest total that any one item's tally may have. A larger one would let a count fill up
+// before its tally was halved.
+pub type Memory = Int where 1 <= it <= max_count
+
 pub type Learner<Item: Key + Owned + Copy> {
   pub readonly size: Size,
   pub readonly max_steps: Size,
+  pub readonly memory: Memory?,
   pub readonly reports: Size,
   tallies: Map<Item, Tally>,
   last_shown: Showing<Item>,
 }
+  claim if @memory is some(limit) {
+    every _, counts in @tallies { counts.chosen + counts.passed_over <= limit }
+  }
 
 // Both can be saved, and a showing can travel with its page and come back with the choice.
 pub Showing<Item: Key + Owned + Copy + Json> is Json
@@ -63,6 +71,19 @@ CountIsFull is Shown {
   fn text(self) -> Text { "the learner has a count that's too large to add to" }
 }
 
+// The memory that was asked for isn't from 1 to 2^56.
+pub data BadMemory { memory: Int }
+
+BadMemory is Shown {
+  fn text(self) -> Text {
+    if @memory < 1 {
+      "a memory of {@memory} has no room for a pick or a pass, so it must be at least 1"
+    } else {
+      "a memory of {@memory} is over 2^56, the most that can be counted"
+    }
+  }
+}
+
 const max_count = 1 << 56  // The largest Size.
 
 // Makes a learner whose lists have up to `size` items, and move by up to `max_steps` steps from one
@@ -71,8 +92,16 @@ const max_count = 1 << 56  // The largest Size.
 pub fn Learner.new(size: Size, max_steps: Size = 1) -> Learner<Item> {
   claim result.size == size and result.max_steps == max_steps and result.reports == 0
   claim result.last_shown.items.is_empty() and every item: Item { result.tally(item) == Tally {} }
+  claim result.memory is none
 
-  Learner { size, max_steps, reports: 0, tallies: Map(), last_shown: Showing { items: [] } }
+  Learner {
+    size,
+    max_steps,
+    memory: none,
+    reports: 0,
+    tallies: Map(),
+    last_shown: Showing { items: [] },
+  }
 }
 
 // Returns the next list to show, which stays close to the one that this returned last. Among new
@@ -151,6 +180,7 @@ spec fn Learner.is_best(self, list: [Item], eligible: [Item], pins: [Pin<Item>])
 
 // Learns from the position that was chosen in a showing, or from `none` if the person read it all
 // and chose nothing. Showings can be reported late, in any order or never, but each call counts.
+// If an item that they reached has a total that equals the memory, its tally is halved first.
 pub fn Learner.record(edit self, showing: Showing<Item>, chosen: Int?)
     fails NoSuchPosition | CountIsFull {
   spec passed = chosen else showing.items.size
@@ -158,6 +188,7 @@ pub fn Learner.record(edit self, showing: Showing<Item>, chosen: Int?)
 
   claim never panics
   claim fails == (is_outside or not (old self).counts_would_fit(showing.items, passed))
+  claim if old @memory is not none { fails == (is_outside or old @reports == 1 << 56) }
   claim if is_outside {
     fails NoSuchPosition { position: passed, size: showing.items.size }
   } else {
@@ -173,8 +204,10 @@ pub fn Learner.record(edit self, showing: Showing<Item>, chosen: Int?)
   // The items above the choice are passed over once, and the chosen one is credited once.
   claim if succeeds {
     every position, item in showing.items {
-      @tally(item).passed_over == (old self).tally(item).passed_over + Int(position < passed)
-        and @tally(item).chosen == (old self).tally(item).chosen + Int(position == passed)
+      if position <= passed {
+        @tally(item).passed_over == (old self).kept(item).passed_over + Int(position < passed)
+          and @tally(item).chosen == (old self).kept(item).chosen + Int(position == passed)
+      }
     }
   }
 
@@ -197,11 +230,16 @@ pub fn Learner.record(edit self, showing: Showing<Item>, chosen: Int?)
   for position, item in showing.items {
     invariant position <= passed
     invariant every at, other in showing.items {
-      @tally(other).chosen == (old self).tally(other).chosen
-        and @tally(other).passed_over == (old self).tally(other).passed_over + Int(at < position)
+      if at < position {
+        @tally(other).chosen == (old self).kept(other).chosen
+          and @tally(other).passed_over == (old self).kept(other).passed_over + 1
+      } else {
+        @tally(other) == (old self).tally(other)
+      }
     }
 
     edit counts = @tallies.get_or_insert(item, Tally {})
+    counts = counts.with_room(@memory)
     if chosen == position {
       counts.chosen += 1
       return
@@ -211,11 +249,22 @@ pub fn Learner.record(edit self, showing: Showing<Item>, chosen: Int?)
   }
 }
 
+// What's kept of an item's tally when a report reaches it.
+spec fn Learner.kept(self, item: Item) -> Tally {
+  counts = @tally(item)
+  if @memory is some(limit) and counts.chosen + counts.passed_over == limit {
+    counts.halved()
+  } else {
+    counts
+  }
+}
+
 // Says whether there's room in each count that a report would add to.
 fn Learner.can_count(self, list: [Item], passed: Size) -> Bool {
   claim result == @counts_would_fit(list, passed)
 
   if @reports == max_count { return false }
+  if @memory is not none { return true }  // Halving makes room.
   for position, item in list {
     invariant position <= passed
 
@@ -228,8 +277,36 @@ fn Learner.can_count(self, list: [Item], passed: Size) -> Bool {
 
 spec fn Learner.counts_would_fit(self, list: [Item], passed: Int) -> Bool {
   @reports + 1 <= 1 << 56 and every position, item in list {
-    @tally(item).passed_over + Int(position < passed) <= 1 << 56
-      and @tally(item).chosen + Int(position == passed) <= 1 << 56
+    @kept(item).passed_over + Int(position < passed) <= 1 << 56
+      and @kept(item).chosen + Int(position == passed) <= 1 << 56
+  }
+}
+
+// Sets the largest total that any one item's tally may have, or `none` for no limit. Each tally
+// that's over it is halved at once, as often as it takes to fit.
+pub fn Learner.set_memory(edit self, memory: Int?) fails BadMemory {
+  claim never panics
+  claim if memory is some(limit) and not (1 <= limit <= 1 << 56) {
+    (fails BadMemory { memory: limit }) and identical(self, old self)
+  } else {
+    succeeds and @memory == memory
+  }
+
+  claim identical(self, Learner { ..old self, memory: @memory, tallies: @tallies })
+  claim if @memory is some(limit) {
+    every item: Item { @tally(item) == (old self).tally(item).halved_until(limit) }
+  } else {
+    identical(@tallies, old @tallies)
+  }
+
+  claim every item: Item { @tally(item).is_within((old self).tally(item)) }
+
+  if memory is some(asked) {
+    limit = Memory.of(asked) else fail BadMemory { memory: asked }
+    for _, edit counts in @tallies { counts = counts.fitted(limit) }
+    @memory = limit
+  } else {
+    @memory = none
   }
 }
 

@@ -204,7 +204,54 @@ test "the saved form doesn't change" {
   learner.record(learner.show(letters), chosen: 1)
   expect json.encode(learner) == saved
   expect codec.hex(bytes.encode(learner))
-    == "850728149e21c5fbd2fcfa6241614162644161822c4be88100014162822c4be8810100010102"
+    == "8607284775149e21c5fbd2fcfa6241614162e0644161822c4be88100014162822c4be8810100010102"
+
+  // This was its form before learners had a memory.
+  expect from_hex("850728149e21c5fbd2fcfa6241614162644161822c4be88100014162822c4be8810100010102")
+    == learner
+}
+
+fn from_hex(hex: Str) -> Learner<Text>? {
+  bytes.try_decode<Learner<Text>>(codec.from_hex(hex) else panic("the test's text is hex"))
+}
+
+const without_memory = `{"size":3,"max_steps":1,"reports":10,`
+  + `"tallies":{"a":{"chosen":3,"passed_over":7}},"last_shown":["a"]}`
+
+fn json_with_memory(memory: Int) -> Text {
+  without_memory.replace(`"reports"`, "\"memory\":{memory},\"reports\"")
+}
+
+// The memory has to be under 24, to take one byte.
+fn hex_with_memory(memory: Int) -> Text {
+  "8607284775149e21c5fbd2fcfa614161{memory.hex(2)}624161822c4be8810307010a03"
+}
+
+test "a learner that was saved before there were memories loads with none, and can save one" {
+  var learner = json.decode<Learner<Text>>(without_memory)
+  expect learner.memory is none
+  expect from_hex("850728149e21c5fbd2fcfa614161624161822c4be8810307010a03") == learner
+
+  learner.set_memory(10)
+  expect learner.memory == 10 and learner.tally("a") == Tally { chosen: 3, passed_over: 7 }
+  expect json.encode(learner) == json_with_memory(10)
+  expect codec.hex(bytes.encode(learner)) == hex_with_memory(10)
+  expect json.decode<Learner<Text>>(json_with_memory(10)) == learner
+  expect from_hex(hex_with_memory(10)) == learner
+}
+
+test "saved data is refused if a tally is over its memory" {
+  memory = each(9, 0)
+  expect json.try_decode<Learner<Text>>(json_with_memory(memory)) is none
+  expect from_hex(hex_with_memory(memory)) is none
+}
+
+test "a saved memory that's out of range is refused, even with no tallies" {
+  var learner = Learner<Text>.new(3)
+  learner.set_memory(10)
+  memory = each(0, -1, (1 << 56) + 1)
+  expect json.try_decode<Learner<Text>>(json.encode(learner).replace("10", "{memory}")) is none
+  expect from_hex(codec.hex(bytes.encode(learner)).replace("600a", "6000")) is none
 }
 
 test "damaged data is refused" {
@@ -239,6 +286,14 @@ test "a report that would overflow a saved count is refused, and changes nothing
   expect full.record(both, chosen: 1) fails CountIsFull {}
   expect full == learner
   expect full.show(["a"]).items == ["a"]
+}
+
+test "a memory makes no room in the number of reports, and that refusal halves nothing" {
+  var learner = saved_with("reports", 1 << 56)
+  learner.set_memory(1)
+  before = copy learner
+  expect learner.record(json.decode<Showing<Text>>(`["b","a"]`), chosen: 1) fails CountIsFull {}
+  expect learner == before
 }
 
 test "a full count doesn't stop a report that leaves it alone" {

@@ -23,6 +23,34 @@ internal fn Tally.halved(self) -> Tally {
   Tally { chosen: (@chosen + 1) / 2, passed_over: @passed_over / 2 }
 }
 
+// Returns the tally that a report adds its pick or pass to. A full one is halved to make room.
+internal fn Tally.with_room(self, memory: Int?) -> Tally {
+  if @total() == memory { @halved() } else { self }
+}
+
+// Returns the tally, halved as often as it takes to fit the memory.
+internal fn Tally.fitted(self, memory: Size) -> Tally {
+  claim terminates
+  claim result == @halved_until(memory)
+
+  var counts = self
+  while counts.total() > memory {
+    invariant counts.halved_until(memory) == @halved_until(memory)
+    decreases counts.total()
+
+    counts = counts.halved()
+  }
+
+  counts
+}
+
+pub spec fn Tally.halved_until(self, memory: Size) -> Tally {
+  decreases @total()
+  claim result.total() <= memory and result.is_within(self)
+
+  if @total() <= memory { self } else { @halved().halved_until(memory) }
+}
+
 // Neither count is higher than the other tally's.
 pub spec fn Tally.is_within(self, other: Tally) -> Bool {
   @chosen <= other.chosen and @passed_over <= other.passed_over

@@ -14,11 +14,12 @@ type Step =
   | unpin_all
   | forget(Item)
   | fade
+  | set_memory(Small?)
   | report(which: u8, chosen: Position?)
   | show_and_report(chosen: Position?)
 
 // What people did: each item that they reached, and whether they chose it.
-type Diary { entries: List<(Item, Bool)> = [] }
+type Diary { entries: List<(Item, Bool)> = [], memory: Int? = none }
 
 fn Diary.total(self, item: Item) -> Int { @entries.count(entry => entry.0 == item) }
 
@@ -34,6 +35,26 @@ fn Diary.halve(edit self, item: Item) {
   @entries = kept
 }
 
+fn Diary.add(edit self, item: Item, was_chosen: Bool) {
+  if @total(item) == @memory { @halve(item) }
+  @entries.push((item, was_chosen))
+}
+
+fn Diary.set_memory(edit self, edit learner: Learner<Item>, memory: Int?) {
+  if memory == 0 {
+    before = copy learner
+    expect learner.set_memory(memory) fails shortlist.BadMemory { memory: 0 }
+    expect learner == before
+    return
+  }
+
+  learner.set_memory(memory)
+  @memory = memory
+  for item in Item.all {
+    while memory is some(limit) and @total(item) > limit { @halve(item) }
+  }
+}
+
 fn Diary.report(edit self, edit learner: Learner<Item>, showing: Showing<Item>, chosen: Int?) {
   if chosen is some(position) and showing.items.get(position) is none {
     before = copy learner
@@ -47,8 +68,8 @@ fn Diary.report(edit self, edit learner: Learner<Item>, showing: Showing<Item>, 
   }
 
   learner.record(showing, chosen)
-  for item in showing.items[..chosen else showing.items.size] { @entries.push((item, false)) }
-  if chosen is some(position) { @entries.push((showing.items[position], true)) }
+  for item in showing.items[..chosen else showing.items.size] { @add(item, false) }
+  if chosen is some(position) { @add(showing.items[position], true) }
 }
 
 fn can_honor(pins: [Pin<Item>], eligible: [Item], size: Int) -> Bool {
@@ -152,6 +173,7 @@ test "every history keeps the rules" (size: Small, limit: Small, steps: List<Ste
   var eligible: List<Item> = copy Item.all, pins = List<Pin<Item>>()
   var showings = List<Showing<Item>>()
   for step in steps {
+    before = copy learner
     match step {
       :toggle(item) => if eligible.find(item) is some(at) {
         _ = eligible.remove(at)
@@ -168,6 +190,7 @@ test "every history keeps the rules" (size: Small, limit: Small, steps: List<Ste
         learner.fade()
         for item in Item.all { diary.halve(item) }
       }
+      :set_memory(memory) => diary.set_memory(edit learner, memory)
       :report(which, chosen) => if not showings.is_empty() {
         diary.report(edit learner, showings[Int(which) % showings.size], chosen)
       }
@@ -179,6 +202,12 @@ test "every history keeps the rules" (size: Small, limit: Small, steps: List<Ste
       }
     }
 
+    if step is :fade | :set_memory(_) {
+      expect learner.reports == before.reports
+      expect Item.all.all(item => learner.optimistic_appeal(item) >= before.optimistic_appeal(item))
+    }
+
+    expect learner.memory == diary.memory
     for item in Item.all {
       expect learner.tally(item).chosen == diary.entries.count(entry => entry == (item, true))
       expect learner.tally(item).passed_over == diary.entries.count(entry => entry == (item, false))
