@@ -239,7 +239,7 @@ pub fn Learner.record(edit self, showing: Showing<Item>, chosen: Int?)
     }
 
     edit counts = @tallies.get_or_insert(item, Tally {})
-    counts = counts.with_room(@memory)
+    if @memory is some(limit) and counts.total() == limit { counts = counts.halved() }
     if chosen == position {
       counts.chosen += 1
       return

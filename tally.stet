@@ -23,11 +23,6 @@ internal fn Tally.halved(self) -> Tally {
   Tally { chosen: (@chosen + 1) / 2, passed_over: @passed_over / 2 }
 }
 
-// Returns the tally that a report adds its pick or pass to. A full one is halved to make room.
-internal fn Tally.with_room(self, memory: Int?) -> Tally {
-  if @total() == memory { @halved() } else { self }
-}
-
 // Returns the tally, halved as often as it takes to fit the memory.
 internal fn Tally.fitted(self, memory: Size) -> Tally {
   claim terminates
