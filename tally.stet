@@ -5,7 +5,7 @@
 pub data Tally { chosen: Size = 0, passed_over: Size = 0 }
 
 // Returns the number of picks and passes together.
-pub fn Tally.total(self) -> Int { @chosen + @passed_over }
+internal fn Tally.total(self) -> Int { @chosen + @passed_over }
 
 // Returns half of the tally, rounded in the item's favor. A lone pick would then last forever, so a
 // total of 1 becomes nothing.
@@ -43,7 +43,7 @@ pub spec fn Tally.halved_until(self, memory: Size) -> Tally {
   decreases @total()
   claim result.total() <= memory and result.is_within(self)
 
-  if @total() <= memory { self } else { @halved().halved_until(memory) }
+  if @chosen + @passed_over <= memory { self } else { @halved().halved_until(memory) }
 }
 
 // Neither count is higher than the other tally's.
