@@ -18,6 +18,8 @@ data Article { id: Int, language: Text }
 fn does_a_pick_rise<Item: Key + Owned + Copy>(first: Item, second: Item) -> Bool {
   var learner = Learner<Item>.new(2)
   showing = learner.show([second, first], [Pin<Item> { item: first, position: 0 }])
+  learner.set_memory(10)
+  learner.fade()
   learner.record(showing, chosen: 1)
   learner.forget(second)
   learner.show_after(showing, [first, second]).items == [second, first]

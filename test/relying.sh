@@ -36,10 +36,21 @@ fn report(edit learner: Learner<Item>, showing: Showing<Item>, chosen: Int) {
   learner.record(showing, chosen)
 }
 
+fn refresh(edit learner: Learner<Item>, memory: Int) {
+  claim never panics
+  claim if succeeds {
+    every item: Item { learner.tally(item).chosen + learner.tally(item).passed_over <= memory }
+  }
+
+  learner.set_memory(memory)
+  learner.fade()
+}
+
 fn main() {
   var learner = Learner<Item>.new(3)
   showing = menu(edit learner, [], [])
   report(edit learner, showing, 0)
+  refresh(edit learner, 200)
 }
 END
 

@@ -135,3 +135,13 @@ test "the largest tally can be fitted to the smallest memory" {
   learner.set_memory(1)
   expect tallies(learner) == "a 1/0, b 0/1"
 }
+
+// This would run out of time if each report looked at every tally.
+test "a report stays cheap however many items are known" {
+  var learner = Learner<Int>.new(1)
+  learner.set_memory(10)
+  for item in 0..200_000 { learner.record(learner.show([item]), chosen: none) }
+  showing = learner.show([0])
+  for _ in 0..200_000 { learner.record(showing, chosen: 0) }
+  expect learner.reports == 400_000 and learner.tally(199_999).passed_over == 1
+}
