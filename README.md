@@ -39,13 +39,16 @@ package reads no clock, file or random numbers, so the same calls always give th
 | `tally(item)` | Says how often an item was `chosen` and `passed_over`. |
 | `optimistic_appeal(item)` | Returns the number that an item is ranked by, from 0 to 1. |
 | `forget(item)` | Drops what's known about an item. |
+| `set_memory(memory)` | Limits each tally's total, or with `none` removes the limit. It fails with `BadMemory` for a number that isn't from 1 to 2^56. Read it as `learner.memory`, which is `none` at first. |
+| `fade()` | Halves every tally once, and forgets the items that are left with nothing. |
 
 **Feedback.** Keep each showing until you know the choice. You can report it late, out of order or
 never. Report it only once, since every call counts, and not at all if the list went unread.
 
 **Ranking.** An item's estimate is the top of the Wilson score interval for its chance of being
 chosen once it's reached, with z² = ln(reports + 2). So an item that nobody has reached scores 1, and
-one that had an unlucky start is tried again later. Old feedback counts as much as new.
+one that had an unlucky start is tried again later. Old feedback counts as much as new, unless you let
+it fade (see below).
 
 **Movement.** A list takes up to `max_steps` steps between showings. In a step, two neighbors trade
 places, or the last item gives way to a new one. Pinned places are stepped over. Some changes can't
@@ -59,12 +62,58 @@ keep an eligible item last in a list that may run short, pin it at `min(size, nu
 **Saving.** `Learner` and `Showing` can be written as JSON or bytes, if their items can, as in
 `json.encode(learner)` and `json.decode<Learner<Text>>(text)`. A showing isn't signed, so keep it on
 your server if its viewer might forge one. A count can't pass 2^56, which only damaged data comes
-near. `record` fails with `CountIsFull` if it would.
+near. `record` fails with `CountIsFull` if it would. With a memory, only the number of reports can
+fill up. The memory is saved too, and a learner that was saved before there were memories loads with
+none. Those earlier versions can't read this one's bytes for a learner, and ignore a memory in its JSON.
 
 **Speed.** A `show` sorts the eligible items. On one core, that took 6 µs for 20 of them, 0.15 ms for
 1,000 and 0.4 s for a million. It's made for short lists: the time also grows with `size` times the
 number eligible, and with `size` for each step. Reordering a whole list in one showing took 2 ms for
-100 places, and 3 s for 1,000.
+100 places, and 3 s for 1,000. A report on a list of 4 took about 20 ns, whether 20 items were known or
+a million. `fade` and `set_memory` visit every tally, which took 10 to 30 ms for a million.
+
+## Letting old feedback fade
+Tastes change, and a learner with a long past is slow to follow. There are two remedies, and both halve
+tallies: picks round up and passes down, but a total (picks plus passes) of 1 becomes nothing.
+
+- **A memory gets a stale favorite off the top.** After `learner.set_memory(200)`, a report that reaches
+  an item whose total is 200 halves its tally before adding to it. Tallies that are already over the
+  memory are halved at once, until they fit.
+- **Fading finds an item that has become good off the list,** where nobody reaches it. Call
+  `learner.fade()` nightly, say, or after a redesign. In time it also clears retired items out of the
+  saved data.
+
+These are averages of 200 runs of measure/main.stet, with lists of 4 from 20 items whose appeals are 2%,
+4% and so on up to 40%. After 10,000 visits, midway between two fades, the best and worst items swap
+their appeal. The new best is *found* when it starts a run of 50 lists on top. A run in which that
+doesn't happen within 20,000 visits counts as 20,000. The last two columns are the price while tastes
+are steady, in the 5,000 visits before the swap. The best possible list gets 84.3% of visitors to pick.
+
+| Memory | Visits between fades | Visits until the old best first leaves the top | Visits until the new best is found | Runs that never found it | Visitors who pick | Lists that change |
+|-:|-:|-:|-:|-:|-:|-:|
+| none | never | 394 | 8,434 | 43 | 83.7% | 4% |
+| 50 | never | 3 | 14,395 | 116 | 83.2% | 22% |
+| 200 | never | 8 | 11,098 | 70 | 83.8% | 9% |
+| 1,000 | never | 41 | 9,819 | 65 | 83.7% | 4% |
+| none | 200 | 2 | 929 | 0 | 73.9% | 81% |
+| none | 1,000 | 19 | 647 | 0 | 80.6% | 34% |
+| none | 5,000 | 197 | 2,225 | 0 | 82.9% | 10% |
+| 200 | 1,000 | 10 | 865 | 0 | 80.4% | 34% |
+| 200 | 5,000 | 9 | 2,253 | 0 | 82.9% | 14% |
+
+**Choosing a memory.** Start at about 200, which cost no picks here. A smaller one reacts sooner, but
+makes lists restless. A memory alone can be slower than none to find an item that has improved off the
+list, as every one above was. It keeps the listed items' estimates optimistic, and so harder to beat.
+
+**Choosing how often to fade.** Go by visits, and not by days. Fading makes lists change more for a
+while, as items that were written off get another try. After a single fade, 34% of the next 500 lists
+differed from the one before, and 9% of the 500 after that, against 4% with no fade. Here, a fade every
+5,000 visits, or 250 for each item, cost under one pick in 100 visits. One every 1,000 found the new
+best over three times as fast, and cost three picks in 100. One every 200 left too little to learn from.
+
+Your figures will differ. With the best appeal at 50%, over 30 runs, the old best stayed on top for 2,335
+visits with no memory, and 36 with one of 200. To try your own appeals, edit measure/main.stet and build
+it with `stet build`. It runs for about two minutes.
 
 ## What's proved
 These are checked here for Text or Int items. They assume that memory and time don't run out. Your
@@ -72,11 +121,19 @@ program only proves them again, for its own type of item, if one of its claims r
 
 **Feedback**
 - Recording a choice adds one to the chosen item's `chosen`, and one to `passed_over` for each item
-  above it in the showing that you pass, whatever has been shown since. No other tally changes, so
-  items below the choice are never credited or penalized.
+  above it in the showing that you pass, whatever has been shown since. Any of those tallies whose
+  total equals the memory is halved first. No other tally changes, even a full one, so items below the
+  choice are never credited or penalized.
 - Only an item's tally and the number of reports decide its estimate. So one that's below the choice
   fares just as if it hadn't been shown.
-- A new learner has no tallies, and `forget` clears one item's and no other.
+- A new learner has no tallies and no memory, and `forget` clears one item's tally and no other.
+
+**Fading**
+- While a learner has a memory, no tally's total is ever over it.
+- `fade` halves every tally once, rounding as above, and keeps no empty one.
+- Setting a memory halves each tally just as often as it takes to fit. So raising or removing it changes
+  none.
+- Neither raises a count, or changes the number of reports or the last list.
 
 **Lists**
 - A list holds only eligible items, each at most once, with each eligible pinned item in its place. It
@@ -97,7 +154,8 @@ program only proves them again, for its own type of item, if one of its claims r
   place of one that's no longer eligible.
 
 **Refusals**
-- `show`, `show_after` and `record` fail exactly for the reasons above, and then change nothing.
+- `show`, `show_after`, `record` and `set_memory` fail exactly for the reasons above, and then change
+  nothing. `fade` can't fail.
 - `record`'s error names the right reason, position and size.
 - None of them panics, whatever counts were loaded.
 
@@ -111,13 +169,15 @@ ensures by capping it.
 ## What's only tested
 - That the estimate is the Wilson bound and is above 0, that a report only lowers it by passing the
   item over, and that lists settle on the best items for simulated people.
+- That fading or setting a memory never lowers an estimate. The prover can't follow the logarithm in it.
+- That a report's cost doesn't grow with the number of items known.
 - Which step a list takes when several would improve it, and the order of new items that tie.
   tests/model.tests compares whole lists with those of a plain model.
 - Which `BadPin` a refused list gives.
-- That the saved forms stay the same from one version to the next.
+- What the saved forms look like, and that those of earlier versions still load.
 - That a program with its own type of item can be released (test/importer.sh), and can rely on the
   claims (test/relying.sh). slow/item_types.sh tries the second for nine types.
 
-When a showing or a learner is loaded, it's checked at run time for a repeated item and for a count
-that's out of range. Its counts aren't checked against each other, and a tally's count that's missing
-from the JSON reads as 0.
+When a showing or a learner is loaded, it's checked at run time for a repeated item, a count or a
+memory that's out of range, and a tally that's over the memory. Tallies aren't checked against the
+number of reports, and a tally's count that's missing from the JSON reads as 0.

@@ -123,6 +123,7 @@ fn main() {
     Policy { fade_every: 1000 },
     Policy { fade_every: 5000 },
     Policy { memory: 200, fade_every: 1000 },
+    Policy { memory: 200, fade_every: 5000 },
   ]
 
   for policy in policies { Console.print(policy.row()) }
