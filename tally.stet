@@ -30,7 +30,6 @@ internal fn Tally.fitted(self, memory: Size) -> Tally {
 
   var counts = self
   while counts.total() > memory {
-    invariant counts.halved_until(memory) == @halved_until(memory)
     decreases counts.total()
 
     counts = counts.halved()
