@@ -1,13 +1,15 @@
 # Notes
 
 ## Open questions about the spec
-- **May a memory be over 2^56, the limit on a count?** It's refused, as 0 and a negative one are. Under
-  such a memory a count could fill before its tally was due to be halved, and then a report would have
-  to be refused, or to halve the tally early.
+- **Should an item that was seen, but is below the choice, be passed over?** It isn't: with a, b, c, d,
+  position 1 and 4 seen, c and d keep their tallies. The ticket that added the number seen says that
+  every other item that was seen is passed over. But SPEC.md and rule 1 say that an item below the choice
+  is never penalized, and the ticket doesn't name that rule or give such a case. To pass them over,
+  SPEC.md and rule 1 would have to change.
 
 ## Rules that must always hold
 1. An item below the one that I chose is never credited or penalized: my report leaves its tally exactly
-   as it was, even a full one, and never lowers its estimate.
+   as it was, even a full one, and never lowers its estimate. That holds even if I saw it.
 2. The item that I chose is credited once, and each one above it is passed over once. If its total
    already equals the memory, its tally is halved first.
 3. A list holds only eligible items, each at most once, and is as full as they allow.
@@ -19,18 +21,28 @@
 8. As far as rule 6 allows, the list moves toward the higher estimates, and no step goes the other way.
 9. While a learner has a memory, no tally's total is ever over it.
 10. Fading, or setting a memory, never lowers any item's estimate, and never raises a count.
+11. An item that I never saw is neither credited nor penalized by my report. It keeps its tally exactly,
+    even a full one, and gets none if it had none.
 
 ## Other rules
 - A tally's total is its picks plus its passes. Halving it rounds its picks up and its passes down, but
   a total of 1 becomes nothing.
-- A memory is a whole number from 1 up, or none, as on a new learner. Setting one halves each tally
-  that's over it, as often as it takes to fit. Raising or removing it changes no tally.
+- A memory is a whole number from 1 to 2^56, or none, as on a new learner. Any other is refused. Setting
+  one halves each tally that's over it, as often as it takes to fit. Raising or removing it changes no
+  tally.
 - A late report counts under the memory that applies when it's reported.
 - Fading halves every tally once, eligible or not, and drops an item that's left with nothing.
 - Neither fading nor setting a memory changes the number of reports or the last list.
 - The memory is saved. Data that has none loads with none, and data is refused as damaged if its memory
   is 0 or a tally is over it.
-- "No choice" means that the person read the whole list, so every item was passed over.
+- A report may say how many items were seen, from the top of its showing, pinned ones included. With no
+  choice, just those are passed over. With no choice and no number, the whole list is.
+- A report of no choice and 0 seen changes no tally, but still counts as a report.
+- A report is refused for the first of these that applies: its position is outside the showing, its
+  number seen isn't from 0 to the showing's length, its choice wasn't seen, or a count that it would add
+  to is full.
+- A report that gives no number can't fail for the second or third reason, so its caller needn't handle
+  them.
 - A list's movement is measured in steps, for the list as a whole. In one step, two neighbors trade
   places, or the last item gives way to a new one. Pinned places are stepped over. Changes that
   eligibility or pins force are made at once, and use no steps.
