@@ -63,6 +63,25 @@ NoSuchPosition is Shown {
   }
 }
 
+// The number of items that were reported as seen isn't from 0 to `size`, the length of the list
+// that was shown.
+pub data BadSeenCount { seen: Int, size: Size }
+
+BadSeenCount is Shown {
+  fn text(self) -> Text {
+    "the number seen can't be {@seen} for a list of {@size.with_noun("item", "items")}"
+  }
+}
+
+// The position that was chosen is in the list, but below the items that were reported as seen.
+pub data ChoiceNotSeen { position: Int, seen: Int }
+
+ChoiceNotSeen is Shown {
+  fn text(self) -> Text {
+    "the choice at position {@position} wasn't seen, since the number seen is {@seen}"
+  }
+}
+
 // The report would have taken a count past 2^56. No learner gets there by being used, so this one
 // was loaded from damaged data.
 pub data CountIsFull {}
@@ -220,22 +239,92 @@ pub fn Learner.record(edit self, showing: Showing<Item>, chosen: Int?)
     showing.items.has(item) or @tally(item) == (old self).tally(item)
   }
 
-  if chosen is some(position) and not (0 <= position < showing.items.size) {
-    fail NoSuchPosition { position, size: showing.items.size }
+  showing.check_position(chosen)
+  @count_report(showing.items, chosen)
+}
+
+// Like `record`, for a person who saw only the first `seen` items, pinned ones included. If they
+// chose nothing, just those were passed over. An item below a choice is left alone even if it was
+// seen.
+//
+// This is a call of its own so that callers of `record` don't have to handle its failures.
+pub fn Learner.record_seen(edit self, showing: Showing<Item>, chosen: Int?, seen: Int)
+    fails NoSuchPosition | BadSeenCount | ChoiceNotSeen | CountIsFull {
+  spec passed = chosen else seen
+
+  claim never panics
+  claim if chosen is some(position) and not (0 <= position < showing.items.size) {
+    fails NoSuchPosition { position, size: showing.items.size }
+  } else if not (0 <= seen <= showing.items.size) {
+    fails BadSeenCount { seen, size: showing.items.size }
+  } else if chosen is some(position) and position >= seen {
+    fails ChoiceNotSeen { position, seen }
+  } else if (old self).counts_would_fit(showing.items[..seen], passed) {
+    succeeds
+  } else {
+    fails CountIsFull {}
   }
 
-  if not @can_count(showing.items, chosen else showing.items.size) { fail CountIsFull {} }
+  claim if fails { identical(self, old self) }
+  claim if succeeds {
+    identical(self, Learner { ..old self, reports: @reports, tallies: @tallies })
+      and @reports == old @reports + 1
+  }
+
+  // The items that were seen are passed over once, down to the chosen one, which is credited once.
+  claim if succeeds {
+    every position, item in showing.items {
+      if position < seen and position <= passed {
+        @tally(item).passed_over == (old self).kept(item).passed_over + Int(position < passed)
+          and @tally(item).chosen == (old self).kept(item).chosen + Int(chosen == position)
+      }
+    }
+  }
+
+  // An item that wasn't seen, or was below the choice, keeps its tally, or still has none.
+  claim every position, item in showing.items {
+    if position >= seen or position > passed { @tallies.get(item) == (old @tallies).get(item) }
+  }
+
+  claim every item: Item {
+    showing.items.has(item) or @tallies.get(item) == (old @tallies).get(item)
+  }
+
+  showing.check_position(chosen)
+  if not (0 <= seen <= showing.items.size) { fail BadSeenCount { seen, size: showing.items.size } }
+  if chosen is some(position) and position >= seen { fail ChoiceNotSeen { position, seen } }
+
+  @count_report(showing.items[..seen], chosen)
+}
+
+fn Showing.check_position(self, chosen: Int?) {
+  if chosen is some(position) and not (0 <= position < @items.size) {
+    fail NoSuchPosition { position, size: @items.size }
+  }
+}
+
+// Counts a report from someone who read down these items until they chose one, or ran out.
+fn Learner.count_report(edit self, list: [Item], chosen: Int?) {
+  proved require rules.is_distinct(list)
+  proved require if chosen is some(position) { 0 <= position < list.size }
+
+  passed = chosen else list.size
+  if not @can_count(list, passed) { fail CountIsFull {} }
 
   @reports += 1
-  for position, item in showing.items {
+  for position, item in list {
     invariant position <= passed
-    invariant every at, other in showing.items {
+    invariant every at, other in list {
       if at < position {
         @tally(other).chosen == (old self).kept(other).chosen
           and @tally(other).passed_over == (old self).kept(other).passed_over + 1
       } else {
-        @tally(other) == (old self).tally(other)
+        @tallies.get(other) == (old @tallies).get(other)
       }
+    }
+
+    invariant every other: Item {
+      list.has(other) or @tallies.get(other) == (old @tallies).get(other)
     }
 
     edit counts = @tallies.get_or_insert(item, Tally {})

@@ -1,31 +1,6 @@
 // Checks how old feedback fades, through the public calls.
-import json
-import shortlist { BadMemory, CountIsFull, Learner, NoSuchPosition, Pin, Showing }
-
-const letters: List<Text> = ["a", "b", "c", "d"]
-
-// Returns a learner with 1,000 reports, and these picks and passes for a, b and so on.
-fn seeded(counts: [(Size, Size)]) -> Learner<Text> {
-  var saved = Map<Text, Map<Text, Int>>()
-  for at, (chosen, passed) in counts {
-    saved[letters[at]] = Map.of_pairs([("chosen", chosen), ("passed_over", passed)])
-  }
-
-  json.decode<Learner<Text>>(
-    `{"size":3,"max_steps":1,"reports":1000,"last_shown":[],"tallies":` + json.encode(saved) + "}"
-  )
-}
-
-// Lists every tally that would be saved, as picks/passes.
-fn tallies(learner: Learner<Text>) -> Text {
-  saved = json.parse(json.encode(learner)).at("tallies").decode<Map<Text, Map<Text, Int>>>()
-  saved.map((item, counts) => "{item} {counts["chosen"]}/{counts["passed_over"]}").join(", ")
-}
-
-// To a new learner all items tie, so they keep their order.
-fn showing_of(items: [Text]) -> Showing<Text> {
-  Learner<Text>.new(items.size).show_after(none, items)
-}
+import shortlist { BadMemory, CountIsFull, Learner, NoSuchPosition, Pin }
+import ./helpers { letters, seeded, showing_of, tallies }
 
 test "each fade halves every tally, and drops those that are left with nothing" {
   var learner = seeded([(5, 3), (1, 1), (1, 0), (0, 1)])
