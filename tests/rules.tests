@@ -1,9 +1,10 @@
 // Runs generated histories through the public calls, and holds each to the rules in NOTES.md.
-import shortlist { Learner, Pin, Showing }
+import shortlist { BadSeenCount, ChoiceNotSeen, Learner, NoSuchPosition, Pin, Showing }
 import ./model
 
 type Item = a | b | c | d | e | f | g
 type Position = Int where -1 <= it <= 5
+type Seen = Int where -1 <= it <= 6
 type Small = Int where 0 <= it <= 5
 
 // Eligibility and pins last until they're changed, so that many showings in a row share them.
@@ -15,8 +16,8 @@ type Step =
   | forget(Item)
   | fade
   | set_memory(Small?)
-  | report(which: u8, chosen: Position?)
-  | show_and_report(chosen: Position?)
+  | report(which: u8, chosen: Position?, seen: Seen?)
+  | show_and_report(chosen: Position?, seen: Seen?)
 
 // What people did: each item that they reached, and whether they chose it.
 type Diary { entries: List<(Item, Bool)> = [], memory: Int? = none }
@@ -55,21 +56,53 @@ fn Diary.set_memory(edit self, edit learner: Learner<Item>, memory: Int?) {
   }
 }
 
-fn Diary.report(edit self, edit learner: Learner<Item>, showing: Showing<Item>, chosen: Int?) {
+fn send(edit learner: Learner<Item>, showing: Showing<Item>, chosen: Int?, seen: Int?) {
+  if seen is some(count) {
+    learner.record_seen(showing, chosen, count)
+  } else {
+    learner.record(showing, chosen)
+  }
+}
+
+fn Diary.report(
+  edit self,
+  edit learner: Learner<Item>,
+  showing: Showing<Item>,
+  chosen: Int?,
+  seen: Int?,
+) {
+  before = copy learner
+  size = showing.items.size
+  count = seen else size
   if chosen is some(position) and showing.items.get(position) is none {
-    before = copy learner
-    expect learner.record(showing, chosen) fails shortlist.NoSuchPosition {
-      position,
-      size: showing.items.size,
+    expect send(edit learner, showing, chosen, seen) fails NoSuchPosition { position, size }
+  } else if count < 0 or count > size {
+    expect send(edit learner, showing, chosen, seen) fails BadSeenCount { seen: count, size }
+  } else if chosen is some(position) and showing.items[..count].get(position) is none {
+    expect send(edit learner, showing, chosen, seen) fails ChoiceNotSeen { position, seen: count }
+  } else {
+    send(edit learner, showing, chosen, seen)
+    passed = showing.items[..chosen else count]
+    for item in passed { @add(item, false) }
+    if chosen is some(position) { @add(showing.items[position], true) }
+
+    expect learner.reports == before.reports + 1
+    for item in Item.all {
+      expect passed.has(item) or learner.optimistic_appeal(item) >= before.optimistic_appeal(item)
     }
 
-    expect learner == before
     return
   }
 
-  learner.record(showing, chosen)
-  for item in showing.items[..chosen else showing.items.size] { @add(item, false) }
-  if chosen is some(position) { @add(showing.items[position], true) }
+  expect learner == before
+}
+
+fn Diary.check(self, learner: Learner<Item>) {
+  expect learner.memory == @memory
+  for item in Item.all {
+    expect learner.tally(item).chosen == @entries.count(entry => entry == (item, true))
+    expect learner.tally(item).passed_over == @entries.count(entry => entry == (item, false))
+  }
 }
 
 fn can_honor(pins: [Pin<Item>], eligible: [Item], size: Int) -> Bool {
@@ -191,13 +224,16 @@ test "every history keeps the rules" (size: Small, limit: Small, steps: List<Ste
         for item in Item.all { diary.halve(item) }
       }
       :set_memory(memory) => diary.set_memory(edit learner, memory)
-      :report(which, chosen) => if not showings.is_empty() {
-        diary.report(edit learner, showings[Int(which) % showings.size], chosen)
+      :report(which, chosen, seen) => if not showings.is_empty() {
+        diary.report(edit learner, showings[Int(which) % showings.size], chosen, seen)
       }
-      :show | :show_and_report(_) => {
+      :show | :show_and_report(_, _) => {
         previous = showings.last()?.items else []
         showing = checked_show(edit learner, previous, eligible, pins) else continue
-        if step is :show_and_report(chosen) { diary.report(edit learner, showing, chosen) }
+        if step is :show_and_report(chosen, seen) {
+          diary.report(edit learner, showing, chosen, seen)
+        }
+
         showings.push(showing)
       }
     }
@@ -207,10 +243,19 @@ test "every history keeps the rules" (size: Small, limit: Small, steps: List<Ste
       expect Item.all.all(item => learner.optimistic_appeal(item) >= before.optimistic_appeal(item))
     }
 
-    expect learner.memory == diary.memory
-    for item in Item.all {
-      expect learner.tally(item).chosen == diary.entries.count(entry => entry == (item, true))
-      expect learner.tally(item).passed_over == diary.entries.count(entry => entry == (item, false))
+    diary.check(learner)
+  }
+}
+
+test "every report on a short list keeps the rules" {
+  var learner = Learner<Item>.new(each(0..=5)), diary = Diary {}
+  diary.set_memory(edit learner, each(none, 1, 3))
+  showing = learner.show(Item.all)
+  numbers: List<Int?> = [none, -1, 0, 1, 2, 3, 4, 5, 6]
+  for chosen in numbers {
+    for seen in numbers {
+      diary.report(edit learner, showing, chosen, seen)
+      diary.check(learner)
     }
   }
 }
