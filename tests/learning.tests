@@ -53,3 +53,32 @@ test "the best item recovers from an unlucky start" {
   lists = late_lists(edit learner, [], delay: 0, seed: each(0..3))
   expect lists.count(list => list[0] == 11) > 950
 }
+
+// Returns how many of the 1,000 lists after the first 5,000 differ from the one before. The items'
+// chances run from 2% to 40%, and half of the people give up after each item.
+fn late_changes(says_how_far: Bool, seed: Int) -> Int {
+  items = List.filled_by(20, item => item)
+  var learner = Learner<Int>.new(6), rng = random.new(seed), previous = List<Int>(), changes = 0
+  for visit in 0..6000 {
+    showing = learner.show(items)
+    var seen = 1
+    while seen < showing.items.size and rng.chance(0.5) { seen += 1 }
+    chosen = showing.items[..seen].find_where(item => rng.chance(0.02 * F64(item + 1)))
+    if says_how_far {
+      learner.record_seen(showing, chosen, seen)
+    } else {
+      learner.record(showing, chosen)
+    }
+
+    changes += Int(visit >= 5000 and showing.items != previous)
+    previous = showing.items
+  }
+
+  changes
+}
+
+test "when people give up early, saying how far they got steadies the list" {
+  seed = each(0..3)
+  expect late_changes(says_how_far: false, seed: seed) > 500
+  expect late_changes(says_how_far: true, seed: seed) < 200
+}
