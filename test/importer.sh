@@ -10,17 +10,24 @@ cd "$work/menu"
 stet add "$package" local/shortlist
 
 cat > src/main.stet <<'END'
-import local/shortlist { Learner, Pin }
+import local/shortlist { CountIsFull, Learner, NoSuchPosition, Pin, Showing }
 
 type Topic = billing | page(Int) | search(Text)
 data Article { id: Int, language: Text }
+
+// Users' programs list the failures of `record`, so a new one would stop them from compiling.
+fn report<Item: Key + Owned + Copy>(edit learner: Learner<Item>, showing: Showing<Item>, chosen: Int?)
+    fails NoSuchPosition | CountIsFull {
+  learner.record(showing, chosen)
+}
 
 fn does_a_pick_rise<Item: Key + Owned + Copy>(first: Item, second: Item) -> Bool {
   var learner = Learner<Item>.new(2)
   showing = learner.show([second, first], [Pin<Item> { item: first, position: 0 }])
   learner.set_memory(10)
   learner.fade()
-  learner.record(showing, chosen: 1)
+  report(edit learner, showing, chosen: 1)
+  learner.record_seen(showing, chosen: none, seen: 0)
   learner.forget(second)
   learner.show_after(showing, [first, second]).items == [second, first]
 }

@@ -36,6 +36,15 @@ fn report(edit learner: Learner<Item>, showing: Showing<Item>, chosen: Int) {
   learner.record(showing, chosen)
 }
 
+fn close_panel(edit learner: Learner<Item>, showing: Showing<Item>, chosen: Int?, seen: Int) {
+  claim never panics
+  claim every position, item in showing.items {
+    position < seen or learner.tally(item) == (old learner).tally(item)
+  }
+
+  learner.record_seen(showing, chosen, seen)
+}
+
 fn refresh(edit learner: Learner<Item>, memory: Int) {
   claim never panics
   claim if succeeds {
@@ -50,6 +59,7 @@ fn main() {
   var learner = Learner<Item>.new(3)
   showing = menu(edit learner, [], [])
   report(edit learner, showing, 0)
+  close_panel(edit learner, showing, none, 0)
   refresh(edit learner, 200)
 }
 END
