@@ -36,6 +36,7 @@ package reads no clock, file or random numbers, so the same calls always give th
 | `show(eligible, pins = [])` | Returns the next `Showing`, whose `items` stay close to the last one's. |
 | `show_after(previous, eligible, pins = [])` | The same, for people who share a learner. Pass the last showing that this person saw, or `none`. |
 | `record(showing, chosen)` | Learns from the position that was chosen, or from `none`. It fails with `NoSuchPosition` if that showing had no such position, or with `CountIsFull` (see Saving). |
+| `record_seen(showing, chosen, seen)` | The same, for a person who saw only the first `seen` items. It can also fail with `BadSeenCount` or `ChoiceNotSeen` (see below). |
 | `tally(item)` | Says how often an item was `chosen` and `passed_over`. |
 | `optimistic_appeal(item)` | Returns the number that an item is ranked by, from 0 to 1. |
 | `forget(item)` | Drops what's known about an item. |
@@ -43,7 +44,8 @@ package reads no clock, file or random numbers, so the same calls always give th
 | `fade()` | Halves every tally once, and forgets the items that are left with nothing. |
 
 **Feedback.** Keep each showing until you know the choice. You can report it late, out of order or
-never. Report it only once, since every call counts, and not at all if the list went unread.
+never. Report it only once, since every call counts. If the list went unread, don't report it, or say
+that 0 items were seen.
 
 **Ranking.** An item's estimate is the top of the Wilson score interval for its chance of being
 chosen once it's reached, with z² = ln(reports + 2). So an item that nobody has reached scores 1, and
@@ -62,7 +64,7 @@ keep an eligible item last in a list that may run short, pin it at `min(size, nu
 **Saving.** `Learner` and `Showing` can be written as JSON or bytes, if their items can, as in
 `json.encode(learner)` and `json.decode<Learner<Text>>(text)`. A showing isn't signed, so keep it on
 your server if its viewer might forge one. A count can't pass 2^56, which only damaged data comes
-near. `record` fails with `CountIsFull` if it would. With a memory, only the number of reports can
+near. A report fails with `CountIsFull` if it would. With a memory, only the number of reports can
 fill up. The memory is saved too, and a learner that was saved before there were memories loads with
 none. Those earlier versions can't read this one's bytes for a learner, and ignore a memory in its JSON.
 
@@ -71,6 +73,32 @@ none. Those earlier versions can't read this one's bytes for a learner, and igno
 number eligible, and with `size` for each step. Reordering a whole list in one showing took 2 ms for
 100 places, and 3 s for 1,000. A report on a list of 4 took about 20 ns, whether 20 items were known or
 a million. `fade` and `set_memory` visit every tally, which took 10 to 30 ms for a million.
+
+## Saying how many items were seen
+To `record`, no choice means that the whole list was passed over. If you know how far the person got,
+as when a panel has to be scrolled, call `record_seen` instead:
+
+```stet
+// They closed the panel after two items. Those are passed over, and the rest are left alone.
+learner.record_seen(showing, chosen: none, seen: 2)
+```
+
+Count from the top of that showing, pinned items included. With 0 seen, no tally changes, but it still
+counts as a report. If they chose an item, it's credited and those above it are passed over, as with
+`record`. Items below the choice are left alone, even if they were seen.
+
+The report is refused, and changes nothing, for the first of these that applies:
+
+| Failure | Why |
+|-|-|
+| `NoSuchPosition { position, size }` | The choice is outside the showing. |
+| `BadSeenCount { seen, size }` | `seen` isn't from 0 to the showing's length. |
+| `ChoiceNotSeen { position, seen }` | The choice isn't among the items that were seen. Position 2 needs at least 3 seen. |
+| `CountIsFull` | A count that the report would add to is at its limit. |
+
+In a simulation with lists of 6 from 20 items, half of the people gave up after each item. Of the 1,000
+lists after the first 5,000 visits, 75% differed from the one before with `record`, and 10% with
+`record_seen`. Those are averages of 20 runs of `late_changes` in tests/learning.tests.
 
 ## Letting old feedback fade
 Tastes change, and a learner with a long past is slow to follow. There are two remedies, and both halve
@@ -124,8 +152,11 @@ program only proves them again, for its own type of item, if one of its claims r
   above it in the showing that you pass, whatever has been shown since. Any of those tallies whose
   total equals the memory is halved first. No other tally changes, even a full one, so items below the
   choice are never credited or penalized.
-- Only an item's tally and the number of reports decide its estimate. So one that's below the choice
-  fares just as if it hadn't been shown.
+- `record_seen` counts a choice in the same way. With no choice, it passes over just the items that were
+  seen, once each. An item that wasn't seen keeps its tally, even a full one, and gets none if it had none.
+- Each report that's accepted adds one to the number of reports, even if nothing was seen.
+- Only an item's tally and the number of reports decide its estimate. So one that's below the choice,
+  or wasn't seen, fares just as if it hadn't been shown.
 - A new learner has no tallies and no memory, and `forget` clears one item's tally and no other.
 
 **Fading**
@@ -154,9 +185,9 @@ program only proves them again, for its own type of item, if one of its claims r
   place of one that's no longer eligible.
 
 **Refusals**
-- `show`, `show_after`, `record` and `set_memory` fail exactly for the reasons above, and then change
-  nothing. `fade` can't fail.
-- `record`'s error names the right reason, position and size.
+- `show`, `show_after`, `record`, `record_seen` and `set_memory` fail exactly for the reasons above, and
+  then change nothing. `fade` can't fail.
+- A report's error names the right reason, position, size and number seen.
 - None of them panics, whatever counts were loaded.
 
 **Saving**
@@ -169,6 +200,7 @@ ensures by capping it.
 ## What's only tested
 - That the estimate is the Wilson bound and is above 0, that a report only lowers it by passing the
   item over, and that lists settle on the best items for simulated people.
+- That giving the number seen steadies the list when people give up early.
 - That fading or setting a memory never lowers an estimate. The prover can't follow the logarithm in it.
 - That a report's cost doesn't grow with the number of items known.
 - Which step a list takes when several would improve it, and the order of new items that tie.
