@@ -144,19 +144,22 @@ visits with no memory, and 36 with one of 200. To try your own appeals, edit mea
 it with `stet build`. It runs for about two minutes.
 
 ## What's proved
-These are checked here for Text or Int items. They assume that memory and time don't run out. Your
-program only proves them again, for its own type of item, if one of its claims relies on them.
+Each rule is proved here for one type of item, either Text or Int. Your program only proves a rule
+again, for its own type of item, if one of its claims relies on it. The proofs assume that the computer
+doesn't run out of memory or time.
 
 **Feedback**
-- Recording a choice adds one to the chosen item's `chosen`, and one to `passed_over` for each item
-  above it in the showing that you pass, whatever has been shown since. Any of those tallies whose
-  total equals the memory is halved first. No other tally changes, even a full one, so items below the
-  choice are never credited or penalized.
-- `record_seen` counts a choice in the same way. With no choice, it passes over just the items that were
-  seen, once each. An item that wasn't seen keeps its tally, even a full one, and gets none if it had none.
+- A report credits the chosen item once, and passes over each item above it once. It goes by the showing
+  that you pass, whatever has been shown since.
+- With no choice, `record` passes over the whole list once, and `record_seen` just the items that were
+  seen.
+- A tally whose total equals the memory is halved just before a report adds to it.
+- A report changes no other tally. So an item that's below the choice, or wasn't seen, is never credited
+  or penalized. After `record_seen`, such an item still has no tally if it had none.
 - Each report that's accepted adds one to the number of reports, even if nothing was seen.
 - Only an item's tally and the number of reports decide its estimate. So one that's below the choice,
-  or wasn't seen, fares just as if it hadn't been shown.
+  or wasn't seen, gets the same estimate as if it hadn't been shown. That estimate can still change,
+  since the number of reports has gone up.
 - A new learner has no tallies and no memory, and `forget` clears one item's tally and no other.
 
 **Fading**
@@ -164,25 +167,26 @@ program only proves them again, for its own type of item, if one of its claims r
 - `fade` halves every tally once, rounding as above, and keeps no empty one.
 - Setting a memory halves each tally just as often as it takes to fit. So raising or removing it changes
   none.
-- Neither raises a count, or changes the number of reports or the last list.
+- Neither fading nor setting a memory raises a count, or changes the number of reports or the last list.
 
 **Lists**
 - A list holds only eligible items, each at most once, with each eligible pinned item in its place. It
   has `size` items, or all that are eligible if there are fewer.
-- Every list is at most `max_steps` steps from the one that eligibility and pins force, even when a pin
-  is new or the list gets shorter. In that forced list, the previous items that are still eligible and
-  unpinned keep their order. One moves down only if a pin or another of them pushes it, and up only to
-  keep them on the list. One leaves only if those above it fill the list. The places that are left go
-  to the other items with the highest estimates, best first.
+- Every list is at most `max_steps` steps from the *forced list*, which is the previous list with just
+  the changes that eligibility and pins require.
+- In the forced list, the previous items that are still eligible and unpinned keep their order. One
+  moves down only if a pin or another of them pushes it, and up only to keep them on the list. One
+  leaves only if pins and those above it fill the list. The places that are left go to the other items
+  with the highest estimates, best first.
 - Each step raises an item past one with a lower estimate. A list takes all of its `max_steps`, unless
   fewer put its unpinned places in the best order. However many it takes, an item only gets ahead of
   one that it was behind in the forced list if its estimate is higher, so ties stay in order.
 - A first list, or one after an empty list, has its unpinned places in the best order at once. That
   includes `show_after(none, …)`, whatever `show` last returned.
-- Unless the list gets shorter or a pin is new, no previous item that's still eligible moves more than
-  `max_steps` unpinned places, where being off the list counts as just below its end. At most
-  2 × `max_steps` of those items move at all. A new item can appear anywhere, even at the top, in
-  place of one that's no longer eligible.
+- Of the previous items that are still eligible, at most 2 × `max_steps` move, and none by more than
+  `max_steps` unpinned places. Being off the list counts as just below its end. These two limits don't
+  apply when the list gets shorter, a pin is added or moved, or a pinned item becomes eligible. Nor do
+  they cover a new item, which can appear even at the top, in place of one that's no longer eligible.
 
 **Refusals**
 - `show`, `show_after`, `record`, `record_seen` and `set_memory` fail exactly for the reasons above, and
@@ -191,15 +195,18 @@ program only proves them again, for its own type of item, if one of its claims r
 - None of them panics, whatever counts were loaded.
 
 **Saving**
-- A learner or a showing that's written as JSON or bytes reads back equal to what was written.
+- A learner or a showing that's written as JSON or bytes reads back equal to what was written. This is
+  proved only for Text items.
 
 The proofs take "estimate" and "best" from `optimistic_appeal`. Of that number's value, they show only
 that it's 1 for an item that was never passed over, and that it's never NaN or over 1, which the code
 ensures by capping it.
 
 ## What's only tested
-- That the estimate is the Wilson bound and is above 0, that a report only lowers it by passing the
-  item over, and that lists settle on the best items for simulated people.
+- That the estimate is the Wilson bound and is above 0, and that a report only lowers it by passing the
+  item over.
+- That lists settle on the best items for simulated people, and that the best item recovers from an
+  unlucky start. Both are tested only with no memory.
 - That giving the number seen steadies the list when people give up early.
 - That fading or setting a memory never lowers an estimate. The prover can't follow the logarithm in it.
 - That a report's cost doesn't grow with the number of items known.
