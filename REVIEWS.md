@@ -68,3 +68,54 @@ All of this ran in callers that added the package as a user would, apart from th
 - A million Text items, for which showing, reporting, saving and fading each took under a second.
   Reversing a list of 1,000 in one showing took 4 s for Ints and 6 s for Texts.
 - The ticket's cases in tests/seen.tests pass, and README.md's 75% and 10% came out the same again.
+
+## 2027-01-08, at 509701e
+No new bug was found. The code is as it was at the review above, so that one's bug is still open.
+
+### For the owner to decide
+None is counted as a bug. The lists and tallies follow README.md and NOTES.md, and the last is a
+refusal to build.
+- **A pin that changes often fills the list with the items that were pinned before.** With lists of 4,
+  pinning q at the top in place of p turns p, a, b, c into q, p, a, b. Take 20 items whose appeals are 2%
+  to 40%, and pin the eight worst at the top in turn, one each showing. With one step, the lists were
+  5, 4, 3, 19, then 6, 5, 4, 19, and so on, where 19 is the best. Of the last 10,000 of 20,000 visitors
+  in 20 runs, 54% picked, and the second best item was in 8% of their lists. With three steps, or with
+  those eight eligible only while pinned, 78% picked. README.md doesn't warn of this.
+- **A memory never forgets an item's last pick,** since picks round up. That matters if picks are rare,
+  as in the bug above. Take lists of 2 from a and b, where b's appeal is 0.2%, and a's is 40% for 1,000
+  visits and then 0. With a memory of 200, a was on top of 64% of the lists from 400,000 to 500,000
+  visits after that, in 20 runs. If a had never been picked, it was 37%. With no memory, or one of
+  5,000, it was none. README.md says that a memory "gets a stale favorite off the top", and not that it
+  can keep coming back.
+- **With no memory too, "tried again later" can be very late.** With lists of 1 and appeals of 80% and
+  90%, one run in 500 left the better item at 1/4, and didn't show it from visit 5,722 to about 101,500.
+  An item at 0/60 has an estimate of 0.39 even after 2^56 reports, so it never gets past one of 40%.
+- **Two items can't share a pinned place, even if they're never eligible together.** With "in" and "out"
+  both pinned at 0, and only "in" and "a" eligible, `show` fails. So does README.md's way to keep an item
+  last, if it's also used when nothing is eligible, since it gives position -1.
+- **A forgotten item stays in the saved data while it's in the last list.** After `forget("private")`
+  and a fade, the JSON still had `"last_shown":["private","b"]`. That matters if people can erase a
+  suggestion.
+- **A program that says `must not panic` can't be released** if it calls `show`, `show_after`, `record`
+  or `record_seen`, though they're proved not to panic. Stet reports unproved guards in the package.
+  The same program was released with `claim never panics` on its `main`, or with
+  `must only panic explicitly`.
+
+### What else was tried, and held
+- A server that keeps a learner and each person's showing in Stet's store. Four people sent 2,000
+  reports at once, about half of them bad, and it was killed and restarted twice. Just the good ones
+  were accepted, and every tally matched a count kept outside.
+- Native, JavaScript and Wasm builds, for five histories of 20,000 visits with pins, memories, fades and
+  reloads. The lists, the listed items' estimates and the saved forms were the same, bit for bit.
+- Upgrading a program that had recorded its saved types with the version from before memories. It was
+  checked and released with no edit.
+- From a user's program, a bad pin, position, number seen or memory prints its message. A showing or a
+  learner can't be built or edited there to get around its rules.
+- Saving 14 types of item, such as decimals, moments, i128s, UUIDs and untagged variants.
+- A million tallies, with keys that differ only in their high bits. Showing, saving, loading and
+  forgetting them all each took under 0.4 s, as did loading and using a forged showing of a million
+  items. So did a list of 1,000 from 200,000 that tie, which kept their order, and one with 1,000 pins.
+- Learning with up to 1,000 items, a stream of new ones, a promotion that comes and goes, and 10,000
+  people who share a learner. One step got at most a point fewer picks than 99 steps did.
+- slow/item_types.sh passes for all nine types, the package's own release passes, and measure/main.stet
+  gives the figures in README.md's table.
