@@ -1,11 +1,7 @@
 # Notes
 
 ## Open questions about the spec
-- **Should an item that was seen, but is below the choice, be passed over?** It isn't: with a, b, c, d,
-  position 1 and 4 seen, c and d keep their tallies. The ticket that added the number seen says that
-  every other item that was seen is passed over. But SPEC.md and rule 1 say that an item below the choice
-  is never penalized, and the ticket doesn't name that rule or give such a case. To pass them over,
-  SPEC.md and rule 1 would have to change.
+None.
 
 ## Rules that must always hold
 1. An item below the one that I chose is never credited or penalized: my report leaves its tally exactly

@@ -15,7 +15,6 @@ test "the choice is credited, and the items above it are passed over" {
   expect tallies(learner) == "a 0/1, b 0/1, c 1/0"
 }
 
-// See the open question in NOTES.md.
 test "an item below the choice is left alone even if it was seen" {
   var learner = seeded([(3, 7), (5, 5), (1, 9)])
   learner.set_memory(10)
