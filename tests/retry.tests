@@ -2,7 +2,7 @@
 import bytes
 import json
 import random
-import shortlist { Learner }
+import shortlist { Learner, Pin }
 
 const items = List.filled_by(20, item => item)
 
@@ -75,4 +75,54 @@ test "the best item isn't lost when picks are rare" {
   }
 
   expect F64(picks) / (20.0 * 50_000.0) >= 0.055
+}
+
+type Item = Int where 0 <= it < 8
+type Places = Int where 1 <= it <= 5
+type Steps = Int where 1 <= it <= 3
+type Memory = Int where 1 <= it <= 30
+
+// Each of these happens several times in a row, so that tallies fill up.
+type Event = pick(Item) | pass(Item) | fade | set_memory(Memory?)
+
+fn Event.happen(self, edit learner: Learner<Int>) {
+  match self {
+    :pick(item) => learner.record(learner.show_after(none, [item]), chosen: 0)
+    :pass(item) => learner.record(learner.show_after(none, [item]), chosen: none)
+    :fade => learner.fade()
+    :set_memory(memory) => learner.set_memory(memory)
+  }
+}
+
+test "whatever came before, every item keeps being tried while people pass over the whole list" (
+  past: List<(Event, u8)>,
+  size: Places,
+  max_steps: Steps,
+  memory: Memory,
+  last_item: Item,
+  has_pin: Bool,
+) {
+  var learner = Learner<Int>.new(size, max_steps)
+  for (event, times) in past {
+    for _ in 0..times { event.happen(edit learner) }
+  }
+
+  learner.set_memory(memory)
+  eligible = items[..=last_item]
+  pins: List<Pin<Int>> = if has_pin and size > 1 { [Pin { item: 0, position: 0 }] } else { [] }
+
+  // The first rounds could pass on what's left of the past, so they go on until that's long gone.
+  var visits = 0
+  while visits < 50 * memory {
+    var untried = Set.of(eligible)
+    for _ in 0..1000 * memory {
+      showing = learner.show(eligible, pins)
+      learner.record(showing, chosen: none)
+      visits += 1
+      untried.retain(item => not showing.items.has(item))
+      if untried.is_empty() { break }
+    }
+
+    expect untried.keys() == []
+  }
 }
