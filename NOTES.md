@@ -16,9 +16,12 @@ None.
 7. A call that's refused changes nothing.
 8. As far as rule 6 allows, the list moves toward the higher estimates, and no step goes the other way.
 9. While a learner has a memory, no tally's total is ever over it.
-10. Fading, or setting a memory, never lowers any item's estimate, and never raises a count.
+10. Fading, or setting a first or smaller memory, never lowers any item's estimate. Neither fading nor
+    setting any memory raises a count.
 11. An item that I never saw is neither credited nor penalized by my report. It keeps its tally exactly,
-    even a full one, and gets none if it had none.
+    even a full one, and gets none if it had none. My report never lowers its estimate.
+12. With a memory, an eligible item is tried again in time, if people keep passing over the whole list.
+    Rules 4 and 6 come first, so that takes an unpinned place and at least one step.
 
 ## Other rules
 - A tally's total is its picks plus its passes. Halving it rounds its picks up and its passes down, but
@@ -26,11 +29,17 @@ None.
 - A memory is a whole number from 1 to 2^56, or none, as on a new learner. Any other is refused. Setting
   one halves each tally that's over it, as often as it takes to fit. Raising or removing it changes no
   tally.
+- Removing the memory drops every item's wait. Changing it from one number to another, or fading, keeps
+  the waits of the items that are still known.
+- An item's wait grows with every report that doesn't pass it over, even while it's ineligible, and even
+  if the report says that nothing was seen.
 - A late report counts under the memory that applies when it's reported.
 - Fading halves every tally once, eligible or not, and drops an item that's left with nothing.
 - Neither fading nor setting a memory changes the number of reports or the last list.
 - The memory is saved. Data that has none loads with none, and data is refused as damaged if its memory
   is 0 or a tally is over it.
+- Waits are saved. Data that has none loads with every wait at 0. Data is refused as damaged if a wait
+  would be negative, or if its clock has counted more reports than it has.
 - A report may say how many items were seen, from the top of its showing, pinned ones included. With no
   choice, just those are passed over. With no choice and no number, the whole list is.
 - A report of no choice and 0 seen changes no tally, but still counts as a report.

@@ -49,8 +49,12 @@ that 0 items were seen.
 
 **Ranking.** An item's estimate is the top of the Wilson score interval for its chance of being
 chosen once it's reached, with z² = ln(reports + 2). So an item that nobody has reached scores 1, and
-one that had an unlucky start is tried again later. Old feedback counts as much as new, unless you let
-it fade (see below).
+one that had an unlucky start slowly rises again (see How late a retry can come). Old feedback counts
+as much as new, unless you let it fade (see below).
+
+With a memory, z² is also multiplied by 1 + wait / (10 × memory). An item's *wait* is the number of
+reports since it was last passed over, or since the learner got a memory if that's later. So raising or
+removing a memory can lower an estimate.
 
 **Movement.** A list takes up to `max_steps` steps between showings. In a step, two neighbors trade
 places, or the last item gives way to a new one. Pinned places are stepped over. Some changes can't
@@ -65,8 +69,9 @@ keep an eligible item last in a list that may run short, pin it at `min(size, nu
 `json.encode(learner)` and `json.decode<Learner<Text>>(text)`. A showing isn't signed, so keep it on
 your server if its viewer might forge one. A count can't pass 2^56, which only damaged data comes
 near. A report fails with `CountIsFull` if it would. With a memory, only the number of reports can
-fill up. The memory is saved too, and a learner that was saved before there were memories loads with
-none. Those earlier versions can't read this one's bytes for a learner, and ignore a memory in its JSON.
+fill up. The memory and the waits are saved too. A learner that was saved before there were memories
+loads with none, and one from before there were waits starts them at 0. Earlier versions can't read this
+one's bytes for a learner, and ignore what's new in its JSON.
 
 **Speed.** A `show` sorts the eligible items. On one core, that took 6 µs for 20 of them, 0.15 ms for
 1,000 and 0.4 s for a million. It's made for short lists: the time also grows with `size` times the
@@ -120,18 +125,18 @@ are steady, in the 5,000 visits before the swap. The best possible list gets 84.
 | Memory | Visits between fades | Visits until the old best first leaves the top | Visits until the new best is found | Runs that never found it | Visitors who pick | Lists that change |
 |-:|-:|-:|-:|-:|-:|-:|
 | none | never | 394 | 8,434 | 43 | 83.7% | 4% |
-| 50 | never | 3 | 14,395 | 116 | 83.2% | 22% |
-| 200 | never | 8 | 11,098 | 70 | 83.8% | 9% |
-| 1,000 | never | 41 | 9,819 | 65 | 83.7% | 4% |
+| 50 | never | 3 | 10,346 | 10 | 82.5% | 29% |
+| 200 | never | 10 | 9,436 | 33 | 83.6% | 12% |
+| 1,000 | never | 38 | 7,201 | 25 | 83.7% | 5% |
 | none | 200 | 2 | 929 | 0 | 73.9% | 81% |
 | none | 1,000 | 19 | 647 | 0 | 80.6% | 34% |
 | none | 5,000 | 197 | 2,225 | 0 | 82.9% | 10% |
-| 200 | 1,000 | 10 | 865 | 0 | 80.4% | 34% |
-| 200 | 5,000 | 9 | 2,253 | 0 | 82.9% | 14% |
+| 200 | 1,000 | 11 | 739 | 0 | 80.1% | 40% |
+| 200 | 5,000 | 10 | 2,351 | 0 | 82.7% | 18% |
 
-**Choosing a memory.** Start at about 200, which cost no picks here. A smaller one reacts sooner, but
-makes lists restless. A memory alone can be slower than none to find an item that has improved off the
-list, as every one above was. It keeps the listed items' estimates optimistic, and so harder to beat.
+**Choosing a memory.** Start at about 200, which cost one pick in 1,000 visits here. A smaller one reacts
+sooner, but makes lists restless. A memory alone is about as slow as none to find an item that has
+improved off the list, since a retry ends as soon as the item is passed over.
 
 **Choosing how often to fade.** Go by visits, and not by days. Fading makes lists change more for a
 while, as items that were written off get another try. After a single fade, 34% of the next 500 lists
@@ -142,6 +147,28 @@ best over three times as fast, and cost three picks in 100. One every 200 left t
 Your figures will differ. With the best appeal at 50%, over 30 runs, the old best stayed on top for 2,335
 visits with no memory, and 36 with one of 200. To try your own appeals, edit measure/main.stet and build
 it with `stet build`. It runs for about two minutes.
+
+## How late a retry can come
+An item that's off the list comes back once its estimate passes that of the last unpinned item on it,
+and a step is free. That never happens with `max_steps` of 0, or if every place is pinned.
+
+The better the list is doing, the longer it takes. An item with n passes and no picks gets past an
+estimate of e when z² is over n × e / (1 − e). This is how many reports that takes if e is 40%, for an
+item whose passes were the learner's first reports:
+
+| Picks/passes | No memory | Memory of 200 | Memory of 1,000 |
+|-:|-:|-:|-:|
+| 0/20 | 617,000 | 1,600 | 5,500 |
+| 0/60 | never | 7,000 | 29,000 |
+| 0/200 | never | 24,000 | 105,000 |
+
+- **With no memory, a retry may never come.** Each further pass nearly doubles the time above, and at
+  0/60 even 2^56 reports aren't enough. Such an item only comes back if the listed ones do worse, or if
+  you fade or forget it.
+- **With a memory, an item that's waiting keeps rising toward 1.** No tally has more passes than the
+  memory, so it gets past e within 10 × memory² × e / (1 − e) / ln(reports + 2) reports. If people keep
+  passing over the whole list, every eligible item keeps being tried. With a memory of 200, lists of 4
+  from 20 items and no picks, none was off the list for 400 visits.
 
 ## What's proved
 Each rule is proved here for one type of item, either Text or Int. Your program only proves a rule
@@ -157,10 +184,11 @@ doesn't run out of memory or time.
 - A report changes no other tally. So an item that's below the choice, or wasn't seen, is never credited
   or penalized. After `record_seen`, such an item still has no tally if it had none.
 - Each report that's accepted adds one to the number of reports, even if nothing was seen.
-- Only an item's tally and the number of reports decide its estimate. So one that's below the choice,
-  or wasn't seen, gets the same estimate as if it hadn't been shown. That estimate can still change,
-  since the number of reports has gone up.
-- A new learner has no tallies and no memory, and `forget` clears one item's tally and no other.
+- With a memory, a report restarts the wait of each item that it passes over, and adds one to every other.
+- Only an item's tally and the number of reports decide its estimate, along with the memory and its wait
+  if there's a memory. So one that's below the choice, or wasn't seen, gets the same estimate as if it
+  hadn't been shown. That estimate can still change, since the number of reports has gone up.
+- A new learner has no tallies and no memory, and `forget` drops one item's tally and wait, and no other's.
 
 **Fading**
 - While a learner has a memory, no tally's total is ever over it.
@@ -206,9 +234,12 @@ ensures by capping it.
 - That the estimate is the Wilson bound and is above 0, and that a report only lowers it by passing the
   item over.
 - That lists settle on the best items for simulated people, and that the best item recovers from an
-  unlucky start. Both are tested only with no memory.
+  unlucky start.
+- That with a memory, every eligible item keeps being tried while people pass over the whole list. That's
+  tested after generated histories, for memories up to 30, and in fixed cases for one of 200.
 - That giving the number seen steadies the list when people give up early.
-- That fading or setting a memory never lowers an estimate. The prover can't follow the logarithm in it.
+- That fading, or setting a first or smaller memory, never lowers an estimate. The prover can't follow the
+  logarithm in it.
 - That a report's cost doesn't grow with the number of items known.
 - Which step a list takes when several would improve it, and the order of new items that tie.
   tests/model.tests compares whole lists with those of a plain model.
@@ -218,5 +249,5 @@ ensures by capping it.
   claims (test/relying.sh). slow/item_types.sh tries the second for nine types.
 
 When a showing or a learner is loaded, it's checked at run time for a repeated item, a count or a
-memory that's out of range, and a tally that's over the memory. Tallies aren't checked against the
+memory that's out of range, a tally that's over the memory, and an impossible wait. Tallies aren't checked against the
 number of reports, and a tally's count that's missing from the JSON reads as 0.

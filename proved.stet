@@ -4,11 +4,19 @@ import bytes
 import json
 import ./shortlist { Learner, Showing }
 
-// Only an item's tally and the number of reports decide its estimate. So an item that sits below
-// the choice fares just as it would have if it hadn't been shown.
+// Only an item's tally and the number of reports decide its estimate, along with the memory and the
+// item's wait if there's a memory. A report treats those alike for all the items that it doesn't
+// reach. So one that sits below the choice fares just as it would have if it hadn't been shown.
 pub proof fn being_shown_costs_nothing(one: Learner<Text>, other: Learner<Text>, a: Text, b: Text) {
   require one.reports == other.reports and one.tally(a) == other.tally(b)
+  require one.memory == other.memory and (one.memory is none or one.wait(a) == other.wait(b))
   claim one.optimistic_appeal(a) == other.optimistic_appeal(b)
+}
+
+// With no memory, waiting counts for nothing.
+pub proof fn no_memory_means_no_widening(learner: Learner<Text>, item: Text) {
+  require learner.memory is none
+  claim learner.optimistic_appeal(item) == learner.tally(item).optimistic_appeal(learner.reports)
 }
 
 // A showing that's saved until the choice is known comes back as the list that was shown.

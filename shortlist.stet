@@ -43,7 +43,13 @@ pub type Learner<Item: Key + Owned + Copy> {
   pub readonly reports: Size,
   tallies: Map<Item, Tally>,
   last_shown: Showing<Item>,
+
+  // These time each item's wait, and only under a memory. The clock counts the reports since the
+  // learner got one, and `last_passed` has its reading when each item was last passed over.
+  clock: Size = 0,
+  last_passed: Map<Item, Size> = Map(),
 }
+  claim @clock <= @reports and every _, time in @last_passed { time <= @clock }
   claim if @memory is some(limit) {
     every _, counts in @tallies { counts.chosen + counts.passed_over <= limit }
   }
@@ -51,7 +57,7 @@ pub type Learner<Item: Key + Owned + Copy> {
 // Both can be saved, and a showing can travel with its page and come back with the choice.
 pub Showing<Item: Key + Owned + Copy + Json> is Json
 pub Showing<Item: Key + Owned + Copy + Bytes<For>> is Bytes
-pub Learner<Item: Key + Owned + Copy + Json> is Json
+pub Learner<Item: Key + Owned + Copy + Json> is Json { omits_defaults = true }
 pub Learner<Item: Key + Owned + Copy + Bytes<For>> is Bytes
 
 // The position that was reported isn't in the list that was shown, which had `size` items.
@@ -104,6 +110,10 @@ BadMemory is Shown {
 }
 
 const max_count = 1 << 56  // The largest Size.
+
+// A wait of this many times the memory doubles an item's z². Fewer would make lists more restless,
+// and more would make a retry later.
+const patience = 10.0
 
 // Makes a learner whose lists have up to `size` items, and move by up to `max_steps` steps from one
 // showing to the next. In a step, two neighbors trade places, or the last item gives way to a new
@@ -215,10 +225,7 @@ pub fn Learner.record(edit self, showing: Showing<Item>, chosen: Int?)
   }
 
   claim if fails { identical(self, old self) }
-  claim if succeeds {
-    identical(self, Learner { ..old self, reports: @reports, tallies: @tallies })
-      and @reports == old @reports + 1
-  }
+  claim if succeeds { @has_one_more_report(old self) }
 
   // The items above the choice are passed over once, and the chosen one is credited once.
   claim if succeeds {
@@ -238,6 +245,8 @@ pub fn Learner.record(edit self, showing: Showing<Item>, chosen: Int?)
   claim every item: Item {
     showing.items.has(item) or @tally(item) == (old self).tally(item)
   }
+
+  claim if succeeds { @has_timed_waits(old self, showing.items[..passed]) }
 
   showing.check_position(chosen)
   @count_report(showing.items, chosen)
@@ -266,10 +275,7 @@ pub fn Learner.record_seen(edit self, showing: Showing<Item>, chosen: Int?, seen
   }
 
   claim if fails { identical(self, old self) }
-  claim if succeeds {
-    identical(self, Learner { ..old self, reports: @reports, tallies: @tallies })
-      and @reports == old @reports + 1
-  }
+  claim if succeeds { @has_one_more_report(old self) }
 
   // The items that were seen are passed over once, down to the chosen one, which is credited once.
   claim if succeeds {
@@ -290,11 +296,36 @@ pub fn Learner.record_seen(edit self, showing: Showing<Item>, chosen: Int?, seen
     showing.items.has(item) or @tallies.get(item) == (old @tallies).get(item)
   }
 
+  claim if succeeds { @has_timed_waits(old self, showing.items[..passed]) }
+
   showing.check_position(chosen)
   if not (0 <= seen <= showing.items.size) { fail BadSeenCount { seen, size: showing.items.size } }
   if chosen is some(position) and position >= seen { fail ChoiceNotSeen { position, seen } }
 
   @count_report(showing.items[..seen], chosen)
+}
+
+// One more report has been counted, and the settings and the last list are as they were.
+spec fn Learner.has_one_more_report(self, before: Learner<Item>) -> Bool {
+  @reports == before.reports + 1 and identical(self, Learner {
+    ..before,
+    reports: @reports,
+    tallies: @tallies,
+    clock: @clock,
+    last_passed: @last_passed,
+  })
+}
+
+// Under a memory, the items that were passed over start a new wait, and all others have waited one
+// report longer, whether they were shown or not.
+spec fn Learner.has_timed_waits(self, before: Learner<Item>, passed: [Item]) -> Bool {
+  if @memory is none {
+    return @clock == before.clock and identical(@last_passed, before.last_passed)
+  }
+
+  every item: Item {
+    @wait(item) == if passed.has(item) { 0 } else { before.wait(item) + 1 }
+  }
 }
 
 fn Showing.check_position(self, chosen: Int?) {
@@ -312,6 +343,7 @@ fn Learner.count_report(edit self, list: [Item], chosen: Int?) {
   if not @can_count(list, passed) { fail CountIsFull {} }
 
   @reports += 1
+  @time_waits(list[..passed])
   for position, item in list {
     invariant position <= passed
     invariant every at, other in list {
@@ -336,6 +368,16 @@ fn Learner.count_report(edit self, list: [Item], chosen: Int?) {
 
     counts.passed_over += 1
   }
+}
+
+// Moves the clock on by the report that was just counted, which passed over these items.
+fn Learner.time_waits(edit self, passed: [Item]) {
+  proved require @clock < @reports
+  claim @has_timed_waits(old self, passed)
+
+  if @memory is none { return }
+  @clock += 1
+  for item in passed { @last_passed[item] = @clock }
 }
 
 // What's kept of an item's tally when a report reaches it.
@@ -381,11 +423,12 @@ pub fn Learner.set_memory(edit self, memory: Int?) fails BadMemory {
     succeeds and @memory == memory
   }
 
-  claim identical(self, Learner { ..old self, memory: @memory, tallies: @tallies })
   claim if @memory is some(limit) {
-    every item: Item { @tally(item) == (old self).tally(item).halved_until(limit) }
-  } else {
-    identical(@tallies, old @tallies)
+    identical(self, Learner { ..old self, memory: limit, tallies: @tallies })
+      and every item: Item { @tally(item) == (old self).tally(item).halved_until(limit) }
+  } else if succeeds {
+    identical(self, Learner { ..old self, memory: none, clock: 0, last_passed: @last_passed })
+      and @last_passed.is_empty()
   }
 
   claim every item: Item { @tally(item).is_within((old self).tally(item)) }
@@ -396,6 +439,8 @@ pub fn Learner.set_memory(edit self, memory: Int?) fails BadMemory {
     @memory = limit
   } else {
     @memory = none
+    @last_passed.clear()
+    @clock = 0
   }
 }
 
@@ -403,22 +448,35 @@ pub fn Learner.set_memory(edit self, memory: Int?) fails BadMemory {
 // try. An item that's left with nothing is forgotten.
 pub fn Learner.fade(edit self) {
   claim never panics
-  claim identical(self, Learner { ..old self, tallies: @tallies })
+  claim identical(self, Learner { ..old self, tallies: @tallies, last_passed: @last_passed })
   claim every item: Item { @tally(item) == (old self).tally(item).halved() }
   claim every item: Item { @tally(item).is_within((old self).tally(item)) }
   claim every _, counts in @tallies { counts.total() > 0 }
+  claim every item: Item {
+    if @tallies.has(item) {
+      @wait(item) == (old self).wait(item)
+    } else {
+      not @last_passed.has(item)
+    }
+  }
 
   for _, edit counts in @tallies { counts = counts.halved() }
   @tallies.retain((_, counts) => counts.total() > 0)
+  @last_passed.retain((item, _) => @tallies.has(item))
 }
 
 // Drops what's known about an item that's gone for good, which frees its memory, or about one that
 // has changed, which gives it a fresh start.
 pub fn Learner.forget(edit self, item: Item) {
-  claim @tally(item) == Tally {} and identical(self, Learner { ..old self, tallies: @tallies })
-  claim every other: Item { other == item or @tally(other) == (old self).tally(other) }
+  claim not @tallies.has(item) and not @last_passed.has(item)
+  claim identical(self, Learner { ..old self, tallies: @tallies, last_passed: @last_passed })
+  claim every other: Item {
+    other == item
+      or (@tally(other) == (old self).tally(other) and @wait(other) == (old self).wait(other))
+  }
 
   @tallies.swap_remove(item)
+  @last_passed.swap_remove(item)
 }
 
 // Returns how often an item has been chosen and passed over.
@@ -430,5 +488,12 @@ pub fn Learner.optimistic_appeal(self, item: Item) -> F64 {
   claim result <= 1.0
   claim if @tally(item).passed_over == 0 { result == 1.0 }
 
-  @tally(item).optimistic_appeal(@reports)
+  // A memory keeps the listed items' estimates from falling far, however often they're passed over.
+  // So an item that's waiting has to rise to meet them.
+  memory = @memory else return @tally(item).optimistic_appeal(@reports)
+  @tally(item).widened_appeal(@reports, 1.0 + F64(@wait(item)) / (patience * F64(memory)))
 }
+
+// Returns the number of reports since an item was last passed over, or since the learner got a
+// memory if that's later. A pick doesn't end a wait, since it would then lower the item's estimate.
+internal fn Learner.wait(self, item: Item) -> Size { @clock - (@last_passed.get(item) else 0) }

@@ -204,9 +204,12 @@ test "the saved form doesn't change" {
   learner.record(learner.show(letters), chosen: 1)
   expect json.encode(learner) == saved
   expect codec.hex(bytes.encode(learner))
-    == "8607284775149e21c5fbd2fcfa6241614162e0644161822c4be88100014162822c4be8810100010102"
+    == "88f91a07284775149e21c55ccffbd2fcfa006241614162e0644161822c4be88100014162822c4be881010001600102"
 
-  // This was its form before learners had a memory.
+  // These were its forms before waits were timed, and before learners had a memory.
+  expect from_hex(
+    "8607284775149e21c5fbd2fcfa6241614162e0644161822c4be88100014162822c4be8810100010102"
+  ) == learner
   expect from_hex("850728149e21c5fbd2fcfa6241614162644161822c4be88100014162822c4be8810100010102")
     == learner
 }
@@ -222,7 +225,7 @@ fn json_with_memory(memory: Int) -> Text {
   without_memory.replace(`"reports"`, "\"memory\":{memory},\"reports\"")
 }
 
-// The memory has to be under 24, to take one byte.
+// This is the form from before waits were timed. The memory has to be under 24, to take one byte.
 fn hex_with_memory(memory: Int) -> Text {
   "8607284775149e21c5fbd2fcfa614161{memory.hex(2)}624161822c4be8810307010a03"
 }
@@ -235,9 +238,35 @@ test "a learner that was saved before there were memories loads with none, and c
   learner.set_memory(10)
   expect learner.memory == 10 and learner.tally("a") == Tally { chosen: 3, passed_over: 7 }
   expect json.encode(learner) == json_with_memory(10)
-  expect codec.hex(bytes.encode(learner)) == hex_with_memory(10)
+  expect codec.hex(bytes.encode(learner))
+    == "88f91a07284775149e21c55ccffbd2fcfa006141610a624161822c4be881030701600a03"
   expect json.decode<Learner<Text>>(json_with_memory(10)) == learner
   expect from_hex(hex_with_memory(10)) == learner
+}
+
+const with_waits = `{"size":1,"max_steps":1,"memory":10,"reports":3,`
+  + `"tallies":{"a":{"chosen":2,"passed_over":1}},"last_shown":["a"],"clock":3,"last_passed":{"a":2}}`
+
+test "waits are saved while there's a memory" {
+  var learner = Learner<Text>.new(1)
+  learner.set_memory(10)
+  choices: List<Int?> = [0, none, 0]
+  for chosen in choices { learner.record(learner.show(["a"]), chosen) }
+  expect json.encode(learner) == with_waits
+  expect json.decode<Learner<Text>>(with_waits) == learner
+
+  learner.set_memory(none)
+  expect json.encode(learner).ends_with(`"last_shown":["a"]}`)
+}
+
+test "saved data is refused if a wait starts in the future, or before the first report" {
+  expect json.try_decode<Learner<Text>>(with_waits.replace(`"a":2`, `"a":4`)) is none
+  expect json.try_decode<Learner<Text>>(with_waits.replace(`"clock":3`, `"clock":4`)) is none
+}
+
+test "a learner that was saved with a memory and no waits starts with the estimates that it had" {
+  learner = json.decode<Learner<Text>>(json_with_memory(10))
+  expect learner.optimistic_appeal("a") == learner.tally("a").optimistic_appeal(reports: 10)
 }
 
 test "saved data is refused if a tally is over its memory" {

@@ -57,6 +57,14 @@ pub spec fn Tally.is_within(self, other: Tally) -> Bool {
 // The interval widens slowly with `reports`, the number of showings that have been reported on, so
 // an item that had an unlucky start gets another try.
 pub fn Tally.optimistic_appeal(self, reports: Size) -> F64 {
+  claim result <= 1.0
+  claim if @passed_over == 0 { result == 1.0 }
+
+  @widened_appeal(reports, widening: 1.0)
+}
+
+// The same, with z² multiplied by `widening`. As that grows, any tally's estimate nears 1.
+internal fn Tally.widened_appeal(self, reports: Size, widening: F64) -> F64 {
   claim result <= 1.0  // So it isn't NaN, and any two estimates can be compared.
   claim if @passed_over == 0 { result == 1.0 }
 
@@ -66,7 +74,7 @@ pub fn Tally.optimistic_appeal(self, reports: Size) -> F64 {
   // a pick or a report moves each term only one way, so rounding can't turn a gain into a loss.
   chosen = F64(@chosen)
   passed = F64(@passed_over)
-  z_squared = F64(reports + 2).ln()
+  z_squared = F64(reports + 2).ln() * widening
   doubt = z_squared * (chosen + passed)
   root = 2.0 * passed / (doubt.sqrt() + (doubt + 4.0 * chosen * passed).sqrt())
   estimate = 1.0 / (1.0 + root * root)

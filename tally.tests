@@ -72,6 +72,21 @@ test "halving never lowers an estimate" (chosen: Size, passed: Size, reports: Si
   expect is_no_worse_halved(chosen, passed, reports)
 }
 
+test "widening never lowers an estimate, and nor does a pick or halving at any width" (
+  chosen: Count,
+  passed_over: Size,
+  reports: Size,
+  wait: Size,
+) {
+  tally = Tally { chosen, passed_over }
+  widening = 1.0 + F64(wait) / 10.0
+  estimate = tally.widened_appeal(reports, widening)
+  expect estimate >= tally.optimistic_appeal(reports)
+  expect tally.widened_appeal(reports, 1.0 + F64(wait + 1) / 10.0) >= estimate
+  expect Tally { chosen: chosen + 1, passed_over }.widened_appeal(reports, widening) >= estimate
+  expect tally.halved().widened_appeal(reports, widening) >= estimate
+}
+
 // Small counts are rounded most by halving, and those past 2^53 by becoming floats.
 test "halving doesn't lower the estimate for small counts, or those near a power of two" {
   reports = each(0, 1000, 1 << 56)

@@ -16,6 +16,14 @@ test "a memory soon takes a stale favorite off the top" {
   expect longest_stale(Policy {}) > 300
 }
 
+test "the suggested memory costs few picks and few changes, and still reacts quickly" {
+  set_time_limit(120s)
+  outcomes = List.filled_by(20, seed => Policy { memory: 200 }.run(seed))
+  expect mean(outcomes, run => run.share_picked) >= 0.83
+  expect mean(outcomes, run => run.share_changed) <= 0.15
+  expect mean(outcomes, run => F64(run.time_to_drop)) <= 20.0
+}
+
 test "fading finds an item that has become good while it was off the list" {
   expect Policy { fade_every: 1000 }.run(seed: each(0..3)).time_to_find < 3000
 }

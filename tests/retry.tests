@@ -77,6 +77,55 @@ test "the best item isn't lost when picks are rare" {
   expect F64(picks) / (20.0 * 50_000.0) >= 0.055
 }
 
+test "an item's wait counts the same whether it's below the choice, unseen or not shown" {
+  var learner = with_memory(size: 2, memory: 10)
+  both = learner.show([0, 1])
+  for _ in 0..7 { learner.record(both, chosen: none) }
+  var below = copy learner, unseen = copy learner, absent = copy learner
+  below.record(both, chosen: 0)
+  unseen.record_seen(both, chosen: none, seen: 1)
+  absent.record(absent.show([0]), chosen: 0)
+
+  estimate = absent.optimistic_appeal(1)
+  expect estimate > absent.tally(1).optimistic_appeal(absent.reports)
+  expect below.optimistic_appeal(1) == estimate and unseen.optimistic_appeal(1) == estimate
+}
+
+test "a program that sets its memory again at every start doesn't put off a retry" {
+  var learner = with_memory(size: 1, memory: 200)
+  _ = ignore(edit learner, eligible: 2, count: 1000)
+  before = copy learner
+  learner.set_memory(200)
+  expect learner == before
+}
+
+// Returns how many reports it takes for an item with only passes to reach an estimate of 40%.
+fn wait_for_a_retry(passes: Int, memory: Int?) -> Int {
+  var learner = Learner<Int>.new(1)
+  learner.set_memory(memory)
+  _ = ignore(edit learner, eligible: 1, count: passes)
+  other = learner.show([1])
+  while learner.optimistic_appeal(0) < 0.4 { learner.record(other, chosen: 0) }
+  learner.reports - passes
+}
+
+test "README.md's figures for how late a retry can come" {
+  expect wait_for_a_retry(passes: 20, memory: none) / 1000 == 617
+  expect [20, 60, 200].map(passes => wait_for_a_retry(passes, 200)) == [1606, 7024, 24_378]
+  expect [20, 60, 200].map(passes => wait_for_a_retry(passes, 1000)) == [5481, 28_931, 105_278]
+  expect shortlist.Tally { passed_over: 60 }.optimistic_appeal(reports: 1 << 56) < 0.4
+}
+
+test "when nobody picks, each of 20 items is back within 400 visits" {
+  var learner = with_memory(size: 4, memory: 200), shown_at = List.filled(20, 0), longest = 0
+  for visit, list in ignore(edit learner, eligible: 20, count: 100_000) {
+    for item in list { shown_at[item] = visit }
+    for at in shown_at { longest = max(longest, visit - at) }
+  }
+
+  expect longest < 400
+}
+
 type Item = Int where 0 <= it < 8
 type Places = Int where 1 <= it <= 5
 type Steps = Int where 1 <= it <= 3

@@ -19,8 +19,9 @@ type Step =
   | report(which: u8, chosen: Position?, seen: Seen?)
   | show_and_report(chosen: Position?, seen: Seen?)
 
-// What people did: each item that they reached, and whether they chose it.
-type Diary { entries: List<(Item, Bool)> = [], memory: Int? = none }
+// What people did: each item that they reached, and whether they chose it. `passes` has the items
+// that each report passed over, since the learner got a memory.
+type Diary { entries: List<(Item, Bool)> = [], memory: Int? = none, passes: List<List<Item>> = [] }
 
 fn Diary.total(self, item: Item) -> Int { @entries.count(entry => entry.0 == item) }
 
@@ -50,6 +51,7 @@ fn Diary.set_memory(edit self, edit learner: Learner<Item>, memory: Int?) {
   }
 
   learner.set_memory(memory)
+  if @memory is none { @passes.clear() }
   @memory = memory
   for item in Item.all {
     while memory is some(limit) and @total(item) > limit { @halve(item) }
@@ -84,6 +86,7 @@ fn Diary.report(
     send(edit learner, showing, chosen, seen)
     passed = showing.items[..chosen else count]
     for item in passed { @add(item, false) }
+    @passes.push(copy passed)
     if chosen is some(position) { @add(showing.items[position], true) }
 
     expect learner.reports == before.reports + 1
@@ -102,7 +105,21 @@ fn Diary.check(self, learner: Learner<Item>) {
   for item in Item.all {
     expect learner.tally(item).chosen == @entries.count(entry => entry == (item, true))
     expect learner.tally(item).passed_over == @entries.count(entry => entry == (item, false))
+    expect (learner.optimistic_appeal(item) - @estimate(item, learner.reports)).abs() < 1e-9
   }
+}
+
+// The top of the Wilson score interval in its textbook form, with the z² that README.md gives.
+fn Diary.estimate(self, item: Item, reports: Int) -> F64 {
+  if @total(item) == 0 { return 1.0 }
+
+  wait = @passes.reversed().find_where(passed => passed.has(item)) else @passes.size
+  widening = @memory.map(memory => 1.0 + F64(wait) / F64(10 * memory)) else 1.0
+  z_squared = F64(reports + 2).ln() * widening
+  total = F64(@total(item))
+  picks = F64(@entries.count(entry => entry == (item, true)))
+  spread = (z_squared * (picks * (total - picks) / total + z_squared / 4.0)).sqrt()
+  (picks + z_squared / 2.0 + spread) / (total + z_squared)
 }
 
 fn can_honor(pins: [Pin<Item>], eligible: [Item], size: Int) -> Bool {
@@ -201,6 +218,11 @@ fn checked_show(
   showing
 }
 
+// Says whether a memory was raised or removed.
+fn is_looser(memory: Int?, earlier: Int?) -> Bool {
+  earlier is some(limit) and (memory else Int.max_value()) > limit
+}
+
 test "every history keeps the rules" (size: Small, limit: Small, steps: List<Step>) {
   var learner = Learner<Item>.new(size, max_steps: limit % 4), diary = Diary {}
   var eligible: List<Item> = copy Item.all, pins = List<Pin<Item>>()
@@ -238,8 +260,8 @@ test "every history keeps the rules" (size: Small, limit: Small, steps: List<Ste
       }
     }
 
-    if step is :fade | :set_memory(_) {
-      expect learner.reports == before.reports
+    if step is :fade | :set_memory(_) { expect learner.reports == before.reports }
+    if step is :fade | :set_memory(_) and not is_looser(learner.memory, before.memory) {
       expect Item.all.all(item => learner.optimistic_appeal(item) >= before.optimistic_appeal(item))
     }
 
