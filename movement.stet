@@ -37,6 +37,7 @@ pub spec fn leads_to<Item: Key + Owned + Copy>(
   steps = path.rows.size - 1
   last = path.rows[steps]
   is_forced(first, before, eligible, pins)
+    and drops_the_worst(first, before, eligible, pins, score)
     and has_best_newcomers(first, before, eligible, pins, score)
     and is_stepwise(path, score)
     and passes_only_worse(first, last, score)
@@ -100,6 +101,40 @@ pub spec fn moved_only_if_forced<Item: Exact>(
 ) -> Bool {
   (at <= old_place or (0 < at <= row.size and before.has(row[at - 1])))
     and (at >= old_place or every below in max(at, 0)..row.size { before.has(row[below]) })
+}
+
+// Of a previous item that had to leave and one that stayed:
+// - If a pin took the place of the one that stayed, it scores higher, or ties and was above.
+// - If the one that left was above, a pin took its place, and it scores lower than the one that
+//   stayed or than an item below that.
+pub spec fn drops_the_worst<Item: Key + Owned + Copy>(
+  row: [Item],
+  before: [Item],
+  eligible: [Item],
+  pins: [Pin<Item>],
+  score: fn(Item) -> F64,
+) -> Bool {
+  opaque
+  every from, gone in before {
+    every at, item in before {
+      if is_unpinned(gone, eligible, pins) and not row.has(gone) and row.has(item) {
+        (not is_pinned_place(at, eligible, pins)
+            or score(item) > score(gone)
+            or (score(item) == score(gone) and at < from))
+          and (at < from or (is_pinned_place(from, eligible, pins) and any lower in at..before.size {
+            is_unpinned(before[lower], eligible, pins) and score(before[lower]) > score(gone)
+          }))
+      }
+    }
+  }
+}
+
+pub spec fn is_pinned_place<Item: Key + Owned + Copy>(
+  position: Int,
+  eligible: [Item],
+  pins: [Pin<Item>],
+) -> Bool {
+  any pin in pins { pin.position == position and eligible.has(pin.item) }
 }
 
 // The places that no previous item has are filled with the best of the others, best first.

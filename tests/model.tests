@@ -15,7 +15,18 @@ pub fn expected_list<Item: Key + Owned + Copy>(
   positions = List.filled_by(min(learner.size, Set.of(eligible).size), position => position)
   open = positions.filter(position => not active.any(pin => pin.position == position))
 
-  slots = forced_slots(previous, unpinned, open)
+  var staying = previous.filter(item => unpinned.has(item))
+  while staying.size > open.size {
+    at_risk = staying.filter(
+      item => item == staying.last() or active.any(pin => previous.get(pin.position) == item)
+    )
+
+    // `min_by` takes the first of those that tie, which is then the lowest on the list.
+    leaving = at_risk.reversed().min_by(item => learner.optimistic_appeal(item))
+    staying.retain(item => item != leaving)
+  }
+
+  slots = forced_slots(previous, staying, open)
   var waiting = unpinned.filter(item => not slots.has(item))
   waiting.sort_by(item => -learner.optimistic_appeal(item))
   var row = List<Item>()
@@ -34,20 +45,20 @@ pub fn expected_list<Item: Key + Owned + Copy>(
 // Returns the previous item, if any, that each of the open positions starts with.
 fn forced_slots<Item: Key + Owned + Copy>(
   previous: [Item],
-  unpinned: [Item],
+  staying: [Item],
   open: [Int],
 ) -> List<Item?> {
   // Each item takes the first free position from its own on down, or else goes past the end.
   var slots = List<Item?>()
   for position, item in previous {
-    if not unpinned.has(item) { continue }
+    if not staying.has(item) { continue }
     while open.get(slots.size) is some(free) and free < position { slots.push(none) }
     slots.push(item)
   }
 
-  // To make those fit, the lowest gaps close, and then the lowest items leave.
+  // To make those fit, the lowest gaps close.
   while slots.size > open.size {
-    _ = slots.remove(slots.find_last_where(slot => slot is none) else (slots.size - 1))
+    _ = slots.remove(slots.find_last_where(slot => slot is none) else panic("there's room for all"))
   }
 
   slots.grow_to(open.size, none)
@@ -107,6 +118,22 @@ test "every small change of eligibility and pins gives the model's list" {
   for members in 0..64 {
     eligible = [5, 4, 3, 2, 1, 0].filter(item => (members >> item) % 2 == 1)
     for pins in pin_sets(eligible, min(4, eligible.size)) {
+      expect learner.show_after(previous, eligible, pins).items
+        == expected_list(learner, previous.items, eligible, pins)
+    }
+  }
+}
+
+test "whichever places pins take, and whatever the estimates, the model's items leave" {
+  passes = [each(1, 2, 3), each(1, 2, 3), each(1, 2, 3), each(1, 2, 3), 2]
+  learner = taught(size: 4, max_steps: 0, passes: passes)
+  eligible = List.filled_by(9, item => item)
+  for length in 3..=5 {
+    previous = showing_of(eligible[..length])
+    for places in 0..16 {
+      pins = [0, 1, 2, 3]
+        .filter(at => (places >> at) % 2 == 1)
+        .map(at => Pin<Int> { item: 5 + at, position: at })
       expect learner.show_after(previous, eligible, pins).items
         == expected_list(learner, previous.items, eligible, pins)
     }
