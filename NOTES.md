@@ -67,7 +67,8 @@ None.
   gaps are equal, it takes the one nearest the top.
 - A list is only held close to the one just before it. So a first list, or one that follows an empty
   list, is in the best order at once.
-- When a new pin leaves no room for all the previous items, the lowest ones leave.
+- If the previous list was longer than `size`, its extra items leave just as they do when pins leave no
+  room. An item that leaves that way can come back in the same showing, by a step.
 - A pin that's outside the list, or that disagrees with another, is refused even if its item isn't
   eligible.
 - A pinned item is credited and passed over like any other.

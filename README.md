@@ -65,6 +65,11 @@ items aside, and a shorter list closes up.
 outside the list, if two pins disagree, or if too few items are eligible to reach a pin's place. So to
 keep an eligible item last in a list that may run short, pin it at `min(size, number eligible) - 1`.
 
+When pins leave no room for all the previous items that are still eligible and unpinned, those leave one
+at a time, using no steps. Of the last that remains and those whose places pins took, the one with the
+lowest estimate leaves. In a tie, the lowest on the list does. So pinning q at the top of p, a, b, c
+gives q, a, b, c if p's estimate is below c's, and otherwise q, p, a, b.
+
 **Saving.** `Learner` and `Showing` can be written as JSON or bytes, if their items can, as in
 `json.encode(learner)` and `json.decode<Learner<Text>>(text)`. A showing isn't signed, so keep it on
 your server if its viewer might forge one. A count can't pass 2^56, which only damaged data comes
@@ -204,8 +209,11 @@ doesn't run out of memory or time.
   the changes that eligibility and pins require.
 - In the forced list, the previous items that are still eligible and unpinned keep their order. One
   moves down only if a pin or another of them pushes it, and up only to keep them on the list. One
-  leaves only if pins and those above it fill the list. The places that are left go to the other items
+  leaves only if pins and the rest of them fill the list. The places that are left go to the other items
   with the highest estimates, best first.
+- An item whose place a pin took stays only if each that left had a lower estimate, or tied and was below
+  it. An item leaves while one below it stays only if a pin took its place, and its estimate is lower
+  than that one's, or than that of an unpinned, eligible item further down.
 - Each step raises an item past one with a lower estimate. A list takes all of its `max_steps`, unless
   fewer put its unpinned places in the best order. However many it takes, an item only gets ahead of
   one that it was behind in the forced list if its estimate is higher, so ties stay in order.
@@ -237,6 +245,7 @@ ensures by capping it.
   unlucky start.
 - That with a memory, every eligible item keeps being tried while people pass over the whole list. That's
   tested after generated histories, for memories up to 30, and in fixed cases for one of 200.
+- That a pin that changes every showing doesn't push the best items off the list.
 - That giving the number seen steadies the list when people give up early.
 - That fading, or setting a first or smaller memory, never lowers an estimate. The prover can't follow the
   logarithm in it.

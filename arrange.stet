@@ -2,6 +2,7 @@
 
 part arrange_proofs
 
+import ./crowding
 import ./movement
 import ./order
 import ./pinning { BadPin, Pin, has_no_repeats, open_above }
@@ -37,7 +38,7 @@ internal fn next_list<Item: Key + Owned + Copy>(
   proof pinning.enough_are_left(candidates, places, unpinned)
 
   // From here until the pins are put back, only the open places count.
-  kept = carry_over(previous, unpinned, places)
+  kept = carry_over(previous, unpinned, places, score)
   var row = starting_row(kept, unpinned, score)
   spec start = row
 
@@ -61,6 +62,16 @@ internal fn next_list<Item: Key + Owned + Copy>(
 
   proof open_places_are_unpinned(places, eligible, pins)
   proof kept_items_are_forced(previous, eligible, pins, places, unpinned, kept, start[..kept.size])
+  proof the_worst_were_dropped(
+    previous,
+    eligible,
+    pins,
+    places,
+    unpinned,
+    kept,
+    start[..kept.size],
+    score,
+  )
   proof gaps_hold_the_newcomers(previous, eligible, pins, unpinned, kept, start, score)
   prove if order.is_settled(row, kept.size, score) {
     movement.is_best(row[..kept.size], eligible, pins, score)
@@ -114,19 +125,22 @@ fn starting_row<Item: Key + Owned + Copy>(
 
 // Returns, for each open place, the previous item that starts there, if any. Items keep their
 // order, and also their positions, unless a new pin pushes them down or they must close up to stay
-// on the list. If they don't all fit, the last ones are left out.
+// on the list. If they don't all fit, `crowding` decides which are left out.
 fn carry_over<Item: Key + Owned + Copy>(
   previous: [Item],
   unpinned: Set<Item>,
   places: [Item?],
+  score: fn(Item) -> F64,
 ) -> List<Item?> {
   proved require rules.is_distinct(previous)
+  proved require every item in unpinned { not score(item).is_nan() }
   claim result.size == open_above(places, places.size) and has_no_repeats(result)
   claim every place in result {
     if place is some(item) { unpinned.has(item) and previous.has(item) }
   }
 
   claim is_carried_over(result, previous, unpinned, places)
+  claim holds_the_better(result, previous, unpinned, places, score)
 
   claim if has_room(previous, unpinned, places) {
     every at, item in previous {
@@ -135,28 +149,9 @@ fn carry_over<Item: Key + Owned + Copy>(
   }
 
   spec is_roomy = has_room(previous, unpinned, places)
-  var staying = List<Int>()
-  for position, item in previous {
-    invariant every at in staying { 0 <= at < position and unpinned.has(previous[at]) }
-    invariant every i in 0..staying.size {
-      every j in 0..i { staying[j] < staying[i] }
-    }
-
-    invariant every at in 0..position {
-      if unpinned.has(previous[at]) { staying.has(at) }
-    }
-
-    invariant if is_roomy {
-      every i, at in staying {
-        staying.size - i <= open_above(places, position) - open_above(places, at)
-      }
-    }
-
-    if unpinned.has(item) { staying.push(position) }
-  }
-
   open = places.count(place => place is none)
   prove open == open_above(places, places.size)
+  staying = staying_positions(previous, unpinned, places, open, score)
   var kept = List<Item?>(), next = 0
   spec var slots: List<Int> = []
   for position, place in places {
@@ -185,7 +180,8 @@ fn carry_over<Item: Key + Owned + Copy>(
         or (is_full_from(kept, slot) and staying.size - next >= open - kept.size)
     }
 
-    invariant staying.size - next <= open - kept.size or is_full_from(kept, 0)
+    invariant staying.size - next <= open - kept.size
+    invariant staying.size < open or (next == kept.size and is_full_from(kept, 0))
 
     if place is not none { continue }
     must_close_up = staying.size - next >= open - kept.size
@@ -198,5 +194,58 @@ fn carry_over<Item: Key + Owned + Copy>(
     }
   }
 
+  prove every at, item in previous { kept.has(item) == staying.has(at) }
   kept
+}
+
+// Returns the positions of the previous items that stay, to fill at most the `open` places.
+fn staying_positions<Item: Key + Owned + Copy>(
+  previous: [Item],
+  unpinned: Set<Item>,
+  places: [Item?],
+  open: Size,
+  score: fn(Item) -> F64,
+) -> List<Int> {
+  spec is_roomy = has_room(previous, unpinned, places)
+
+  proved require open == open_above(places, places.size)
+  proved require every item in unpinned { not score(item).is_nan() }
+  claim result.size <= open and crowding.is_rising(result)
+  claim every at in result { 0 <= at < previous.size and unpinned.has(previous[at]) }
+  claim if is_roomy or result.size < open {
+    every at, item in previous {
+      if unpinned.has(item) { result.has(at) }
+    }
+  }
+
+  claim if is_roomy {
+    every i, at in result { result.size - i <= open - open_above(places, at) }
+  }
+
+  claim keeps_the_better(result, previous, unpinned, places, score)
+
+  var staying = List<Int>()
+  for position, item in previous {
+    invariant every at in staying { 0 <= at < position and unpinned.has(previous[at]) }
+    invariant crowding.is_rising(staying)
+    invariant every at in 0..position {
+      if unpinned.has(previous[at]) { staying.has(at) }
+    }
+
+    invariant if is_roomy {
+      every i, at in staying {
+        staying.size - i <= open_above(places, min(position, places.size)) - open_above(places, at)
+      }
+    }
+
+    if unpinned.has(item) { staying.push(position) }
+  }
+
+  prove if is_roomy and staying.size > 0 { staying.size <= open - open_above(places, staying[0]) }
+  if staying.size > open {
+    is_taken = places.map(place => place is not none)
+    crowding.make_room(edit staying, open, is_taken, previous.map(item => score(item)))
+  }
+
+  staying
 }

@@ -25,8 +25,12 @@ test "items close up only as far as a shorter list forces them to" {
 test "a list grows at the bottom" { expect next([1, 2], [9, 8, 2, 1]) == [1, 2, 9, 8] }
 
 test "a new pin pushes items down, as far as the first free place" {
-  expect next([1, 2, 3, 4], [1, 2, 3, 4, 9], [(9, 1)]) == [1, 9, 2, 3]
+  expect next([1, 5, 3, 4], [1, 5, 3, 4, 9], [(9, 1)]) == [1, 9, 5, 3]
   expect next([1, 2, 3, 4], [1, 2, 3, 4, 9], [(3, 0)]) == [3, 1, 2, 4]
+}
+
+test "an item whose place is pinned leaves in place of a better one at the end" {
+  expect next([1, 2, 3, 4], [1, 2, 3, 4, 9], [(9, 1)]) == [1, 9, 3, 4]
 }
 
 test "an item that's no longer pinned starts from where it was" {

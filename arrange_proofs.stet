@@ -142,7 +142,7 @@ spec fn is_carried_over<Item: Key + Owned + Copy>(
         (at <= open_above(places, from) or (at > 0 and kept[at - 1] is not none))
           and (at >= open_above(places, from) or is_full_from(kept, at))
           and every above in 0..from {
-            if unpinned.has(previous[above]) {
+            if kept.has(previous[above]) {
               any slot in 0..at { kept[slot] == previous[above] }
             }
           }
@@ -192,19 +192,100 @@ proof fn kept_items_are_forced<Item: Key + Owned + Copy>(
   // So they're in the order that they were kept in. Some types of item need this spelled out.
   prove every from, item in previous {
     every above in 0..from {
-      if row.find(item) is some(at) and unpinned.has(previous[above]) {
-        row[..at].has(previous[above])
-      }
+      if row.find(item) is some(at) and row.has(previous[above]) { row[..at].has(previous[above]) }
     }
   } by {
     if row.find(item) is some(place) {
       // It's where it was kept, so what's known of `kept` applies.
       prove kept[place] == item
-      prove if unpinned.has(previous[above]) {
+      prove if kept.has(previous[above]) {
         any slot in 0..place { kept[slot] == previous[above] }
       }
     }
   }
+}
+
+// What `movement.drops_the_worst` says of an item that left and one that stayed, by their
+// positions.
+spec fn rightly_outlasts<Item: Key + Owned + Copy>(
+  at: Int,
+  from: Int,
+  previous: [Item],
+  unpinned: Set<Item>,
+  places: [Item?],
+  score: fn(Item) -> F64,
+) -> Bool {
+  if not (0 <= at < previous.size and 0 <= from < previous.size) { return false }
+  (at >= places.size
+      or places[at] is none
+      or score(previous[at]) > score(previous[from])
+      or (score(previous[at]) == score(previous[from]) and at < from))
+    and (at < from
+      or (from < places.size and places[from] is not none and any lower in at..previous.size {
+        unpinned.has(previous[lower]) and score(previous[lower]) > score(previous[from])
+      }))
+}
+
+spec fn keeps_the_better<Item: Key + Owned + Copy>(
+  staying: [Int],
+  previous: [Item],
+  unpinned: Set<Item>,
+  places: [Item?],
+  score: fn(Item) -> F64,
+) -> Bool {
+  opaque
+  every from, gone in previous {
+    every at in staying {
+      staying.has(from)
+        or not unpinned.has(gone)
+        or rightly_outlasts(at, from, previous, unpinned, places, score)
+    }
+  }
+}
+
+spec fn holds_the_better<Item: Key + Owned + Copy>(
+  kept: [Item?],
+  previous: [Item],
+  unpinned: Set<Item>,
+  places: [Item?],
+  score: fn(Item) -> F64,
+) -> Bool {
+  opaque
+  every from, gone in previous {
+    every at, item in previous {
+      if unpinned.has(gone) and not kept.has(gone) and kept.has(item) {
+        rightly_outlasts(at, from, previous, unpinned, places, score)
+      }
+    }
+  }
+}
+
+proof fn the_worst_were_dropped<Item: Key + Owned + Copy>(
+  previous: [Item],
+  eligible: [Item],
+  pins: [Pin<Item>],
+  places: [Item?],
+  unpinned: Set<Item>,
+  kept: [Item?],
+  row: [Item],
+  score: fn(Item) -> F64,
+) {
+  require row.size == kept.size and holds_the_better(kept, previous, unpinned, places, score)
+  require is_carried_over(kept, previous, unpinned, places)
+  require every item: Item {
+    unpinned.has(item) == movement.is_unpinned(item, eligible, pins)
+  }
+
+  require every at, place in places {
+    (place is not none) == any pin in pins { pin.position == at and eligible.has(pin.item) }
+  }
+
+  require every pin in pins { pin.position < places.size or not eligible.has(pin.item) }
+  require every at, place in kept {
+    if place is some(item) { row[at] == item }
+  }
+
+  claim movement.drops_the_worst(row, previous, eligible, pins, score)
 }
 
 // Each gap has the best item that isn't kept, and isn't in a higher gap.

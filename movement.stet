@@ -67,7 +67,7 @@ pub spec fn is_row_of<Item: Key + Owned + Copy>(
 }
 
 // The previous items that are still eligible and unpinned keep their order, and none of them moves
-// or leaves unless it has to.
+// or leaves unless it has to. `drops_the_worst` says which ones leave.
 pub spec fn is_forced<Item: Key + Owned + Copy>(
   row: [Item],
   before: [Item],
@@ -82,10 +82,10 @@ pub spec fn is_forced<Item: Key + Owned + Copy>(
         if row.find(item) is some(at) {
           moved_only_if_forced(row, before, unpinned_above(from, eligible, pins), at)
             and every above in before[..from] {
-              if is_unpinned(above, eligible, pins) { row[..at].has(above) }
+              if row.has(above) { row[..at].has(above) }
             }
         } else {
-          every other in row { before[..from].has(other) }
+          every other in row { before.has(other) }
         }
       }
     }
@@ -121,9 +121,10 @@ pub spec fn drops_the_worst<Item: Key + Owned + Copy>(
         (not is_pinned_place(at, eligible, pins)
             or score(item) > score(gone)
             or (score(item) == score(gone) and at < from))
-          and (at < from or (is_pinned_place(from, eligible, pins) and any lower in at..before.size {
-            is_unpinned(before[lower], eligible, pins) and score(before[lower]) > score(gone)
-          }))
+          and (at < from
+            or (is_pinned_place(from, eligible, pins) and any lower in at..before.size {
+              is_unpinned(before[lower], eligible, pins) and score(before[lower]) > score(gone)
+            }))
       }
     }
   }

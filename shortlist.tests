@@ -162,7 +162,7 @@ fn shown_backward() -> Learner<Text> {
 
 test "a new pin doesn't free the other items to move" {
   var learner = shown_backward()
-  expect learner.show(letters, [pin("f", 0)]).items == ["f", "a", "b", "d"]
+  expect learner.show(letters, [pin("f", 0)]).items == ["f", "b", "d", "c"]
 }
 
 test "a shorter list doesn't free its items to move" {
