@@ -294,6 +294,23 @@ test "damaged data is refused" {
   expect bytes.try_decode<Showing<Text>>(bytes.encode(repeated)) is none
 }
 
+fn json_with_tally(tally: Str, memory: Str) -> Text {
+  `{"size":2,"max_steps":1,`
+    + memory
+    + `"reports":91,"tallies":{"a":`
+    + tally
+    + `},"last_shown":[]}`
+}
+
+test "a saved tally is refused unless it has both of its counts" {
+  memory = each("", `"memory":200,`)
+  whole = json_with_tally(`{"chosen":1,"passed_over":90}`, memory)
+  expect json.decode<Learner<Text>>(whole).tally("a") == Tally { chosen: 1, passed_over: 90 }
+
+  damaged = each(`{"chosen":1,"passedOver":90}`, `{"chosen":1}`, `{"passed_over":90}`, `{}`)
+  expect json.try_decode<Learner<Text>>(json_with_tally(damaged, memory)) is none
+}
+
 // The proofs rule out a panic, but not a call that takes too long or fills the memory.
 test "the largest size and number of steps cost no more than the items do" {
   var learner = Learner<Text>.new(size: 1 << 56, max_steps: 1 << 56)
