@@ -1,7 +1,10 @@
 # Notes
 
 ## Open questions about the spec
-None.
+- **Is a one-time `stet accept` too much to ask of users?** The ticket says both that programs need no
+  edit and that a tally with a missing count never loads. Such a tally used to load, so Stet stops a
+  program that has recorded its saved types until its author confirms the change. A program that flattens
+  a `Tally` into its own JSON does need an edit. Rule 13 was put first. See Upgrading in README.md.
 
 ## Rules that must always hold
 1. An item below the one that I chose is never credited or penalized: my report leaves its tally exactly
@@ -22,6 +25,7 @@ None.
     even a full one, and gets none if it had none. My report never lowers its estimate.
 12. With a memory, an eligible item is tried again in time, if people keep passing over the whole list.
     Rules 4 and 6 come first, so that takes an unpinned place and at least one step.
+13. A saved tally that lacks its picks or its passes never loads, in a learner or in a type of my own.
 
 ## Other rules
 - A tally's total is its picks plus its passes. Halving it rounds its picks up and its passes down, but
@@ -58,8 +62,7 @@ None.
 - Every report makes all the estimates a little more optimistic, so two items that nobody reaches can
   trade places in time. Optimism that grows for all items alike doesn't credit an unreached one.
 - Every report counts, even a repeat, or one of a showing that was forged or came from another learner.
-- A loaded tally may be larger than the number of reports, and a count that's missing from its JSON
-  reads as 0.
+- A loaded tally may be larger than the number of reports.
 - An item that's listed twice as eligible counts once, and so does a pin that's given twice.
 - A tie never moves an item that's on the list, even in a showing of many steps. Among new items that
   tie, the one that's first in the eligible items goes first.

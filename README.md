@@ -78,6 +78,13 @@ fill up. The memory and the waits are saved too. A learner that was saved before
 loads with none, and one from before there were waits starts them at 0. Earlier versions can't read this
 one's bytes for a learner, and ignore what's new in its JSON.
 
+**Upgrading.** A saved tally that lacks either count is refused as damaged, where earlier versions read a
+0. They always wrote both, so all that they saved still loads. But if your program has recorded its saved
+types, `stet check` notices the change, and prints a `stet accept` command to run once. For a store, that
+confirms `Learner:same` and `Tally=SavedTally`. For a file it's `:lost` on your own type, which despite
+the name deletes nothing, and leaves the file readable. If you put a `format.Flat<Tally>` in your own
+JSON, give that record the two counts as fields instead.
+
 **Speed.** A `show` sorts the eligible items. On one core, that took 6 µs for 20 of them, 0.15 ms for
 1,000 and 0.4 s for a million. It's made for short lists: the time also grows with `size` times the
 number eligible, and with `size` for each step. Reordering a whole list in one showing took 2 ms for
@@ -253,10 +260,11 @@ ensures by capping it.
 - Which step a list takes when several would improve it, and the order of new items that tie.
   tests/model.tests compares whole lists with those of a plain model.
 - Which `BadPin` a refused list gives.
-- What the saved forms look like, and that those of earlier versions still load.
+- What the saved forms look like, that those of earlier versions still load, and that a tally with a
+  missing count doesn't.
 - That a program with its own type of item can be released (test/importer.sh), and can rely on the
   claims (test/relying.sh). slow/item_types.sh tries the second for nine types.
 
-When a showing or a learner is loaded, it's checked at run time for a repeated item, a count or a
-memory that's out of range, a tally that's over the memory, and an impossible wait. Tallies aren't checked against the
-number of reports, and a tally's count that's missing from the JSON reads as 0.
+When a showing or a learner is loaded, it's checked at run time for a repeated item, a missing count, a
+count or a memory that's out of range, a tally that's over the memory, and an impossible wait. Tallies
+aren't checked against the number of reports.

@@ -4,6 +4,18 @@
 // here.
 pub data Tally { chosen: Size = 0, passed_over: Size = 0 }
 
+// A tally as it's saved. This has no defaults, since a count that's missing from saved data was
+// lost, and reading it as 0 could make a poor item look like the best.
+pub data SavedTally { chosen: Size, passed_over: Size }
+
+pub Tally is StandIn {
+  fn stand_in(self) -> SavedTally { SavedTally { chosen: @chosen, passed_over: @passed_over } }
+
+  fn from_stand_in(take saved: SavedTally) -> Tally? {
+    Tally { chosen: saved.chosen, passed_over: saved.passed_over }
+  }
+}
+
 // Returns the number of picks and passes together.
 internal fn Tally.total(self) -> Int { @chosen + @passed_over }
 
