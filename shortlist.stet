@@ -484,14 +484,20 @@ pub fn Learner.tally(self, item: Item) -> Tally { @tallies.get(item) else Tally 
 
 // Returns the number that an item is ranked by: the highest chance, from 0 to 1, that someone who
 // reaches it may plausibly have of choosing it.
-pub fn Learner.optimistic_appeal(self, item: Item) -> F64 {
+//
+// This is inline because sorting calls it in a loop. Without that, `show` takes half as long again.
+pub inline fn Learner.optimistic_appeal(self, item: Item) -> F64 {
   claim result <= 1.0
   claim if @tally(item).passed_over == 0 { result == 1.0 }
 
-  // A memory keeps the listed items' estimates from falling far, however often they're passed over.
-  // So an item that's waiting has to rise to meet them.
-  memory = @memory else return @tally(item).optimistic_appeal(@reports)
-  @tally(item).widened_appeal(@reports, 1.0 + F64(@wait(item)) / (patience * F64(memory)))
+  @tally(item).widened_appeal(@reports, @widening(item))
+}
+
+// A memory keeps the listed items' estimates from falling far, however often they're passed over.
+// So an item that's waiting has to rise to meet them.
+fn Learner.widening(self, item: Item) -> F64 {
+  memory = @memory else return 1.0
+  1.0 + F64(@wait(item)) / (patience * F64(memory))
 }
 
 // Returns the number of reports since an item was last passed over, or since the learner got a
