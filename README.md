@@ -123,7 +123,7 @@ tallies: picks round up and passes down, but a total (picks plus passes) of 1 be
 
 - **A memory gets a stale favorite off the top.** After `learner.set_memory(200)`, a report that reaches
   an item whose total is 200 halves its tally before adding to it. Tallies that are already over the
-  memory are halved at once, until they fit.
+  memory are halved at once, until they fit. It never forgets an item's last pick, though (see below).
 - **Fading finds an item that has become good off the list,** where nobody reaches it. Call
   `learner.fade()` nightly, say, or after a redesign. In time it also clears retired items out of the
   saved data.
@@ -149,6 +149,24 @@ are steady, in the 5,000 visits before the swap. The best possible list gets 84.
 **Choosing a memory.** Start at about 200, which cost one pick in 1,000 visits here. A smaller one reacts
 sooner, but makes lists restless. A memory alone is about as slow as none to find an item that has
 improved off the list, since a retry ends as soon as the item is passed over.
+
+**When picks are rare.** Picks round up, so no memory of 2 or more ever forgets an item's last pick. With
+a memory of 200, an item at 1/0 (picks/passes) is still at 1/100 after 10,000 passes. It then looks as if
+its appeal were 0.5% to 1%, and can keep coming back above items whose real appeal is lower. `forget`
+clears it.
+
+So make the memory at least 10 divided by the smallest appeal that you need to tell from none, such as
+5,000 for 0.2%. If that would react too slowly, `forget` an item when you know that it has gone stale.
+These are averages of 20 runs of measure/rare_picks.stet. The picks are in the second 50,000 visits, with
+lists of 4 from 20 items whose appeals are 0.1% to 2%. The stale favorite has had no appeal for 400,000
+visits, and shares a list with an item whose appeal is 0.2%.
+
+| Memory | Visitors who pick | Lists with the stale favorite on top |
+|-:|-:|-:|
+| none | 7.1% | 0% |
+| 200 | 6.2% | 64% |
+| 1,000 | 7.1% | 50% |
+| 5,000 | 7.1% | 0% |
 
 **Choosing how often to fade.** Go by visits, and not by days. Fading makes lists change more for a
 while, as items that were written off get another try. After a single fade, 34% of the next 500 lists

@@ -86,6 +86,14 @@ test "a memory of 1 keeps only the last report" {
   }
 }
 
+test "a memory never forgets an item's last pick" {
+  var learner = seeded([(1, 0)])
+  learner.set_memory(200)
+  showing = showing_of(["a"])
+  for _ in 0..10_000 { learner.record(showing, chosen: none) }
+  expect tallies(learner) == "a 1/100"
+}
+
 test "a late report counts under today's memory, for a pinned item as for any other" {
   var learner = seeded([(6, 14), (5, 5), (1, 9), (2, 8)])
   early = learner.show(["a", "b", "c"], [Pin { item: "a", position: 0 }])
