@@ -39,7 +39,7 @@ package reads no clock, file or random numbers, so the same calls always give th
 | `record_seen(showing, chosen, seen)` | The same, for a person who saw only the first `seen` items. It can also fail with `BadSeenCount` or `ChoiceNotSeen` (see below). |
 | `tally(item)` | Says how often an item was `chosen` and `passed_over`. |
 | `optimistic_appeal(item)` | Returns the number that an item is ranked by, from 0 to 1. |
-| `forget(item)` | Drops what's known about an item. |
+| `forget(item)` | Drops what's been learned about an item. The last list may still name it (see Erasing an item). |
 | `set_memory(memory)` | Limits each tally's total, or with `none` removes the limit. It fails with `BadMemory` for a number that isn't from 1 to 2^56. Read it as `learner.memory`, which is `none` at first. |
 | `fade()` | Halves every tally once, and forgets the items that are left with nothing. |
 
@@ -77,6 +77,14 @@ near. A report fails with `CountIsFull` if it would. With a memory, only the num
 fill up. The memory and the waits are saved too. A learner that was saved before there were memories
 loads with none, and one from before there were waits starts them at 0. Earlier versions can't read this
 one's bytes for a learner, and ignore what's new in its JSON.
+
+**Erasing an item.** `forget` leaves an item in the learner's last list, so that the next one stays
+familiar, and that list is saved. To erase an item completely:
+1. Call `forget(item)`.
+2. Call `show` without it among the eligible items, which replaces the last list. `show_after` doesn't.
+   If that call fails, the last list is as it was.
+3. Save the learner again, and delete its older copies.
+4. Discard any `Showing` of yours that names it. Reporting one could give the item a new tally.
 
 **Upgrading.** A saved tally that lacks either count is refused as damaged, where earlier versions read a
 0. They always wrote both, so all that they saved still loads. But if your program has recorded its saved
@@ -274,6 +282,7 @@ ensures by capping it.
 - That giving the number seen steadies the list when people give up early.
 - That fading, or setting a first or smaller memory, never lowers an estimate. The prover can't follow the
   logarithm in it.
+- That a saved learner no longer names an item that was erased as above.
 - That a report's cost doesn't grow with the number of items known.
 - Which step a list takes when several would improve it, and the order of new items that tie.
   tests/model.tests compares whole lists with those of a plain model.

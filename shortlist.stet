@@ -466,7 +466,8 @@ pub fn Learner.fade(edit self) {
 }
 
 // Drops what's known about an item that's gone for good, which frees its memory, or about one that
-// has changed, which gives it a fresh start.
+// has changed, which gives it a fresh start. The last list still names it, and is saved, until
+// `show` returns one without it.
 pub fn Learner.forget(edit self, item: Item) {
   claim not @tallies.has(item) and not @last_passed.has(item)
   claim identical(self, Learner { ..old self, tallies: @tallies, last_passed: @last_passed })

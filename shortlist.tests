@@ -181,6 +181,19 @@ test "a forgotten item starts afresh" {
   expect learner.tally("a") == Tally {} and learner.tally("b") == Tally { chosen: 1 }
 }
 
+test "a forgotten item is only in the saved last list, until a list is shown without it" {
+  var learner = Learner<Text>.new(2)
+  learner.set_memory(each(none, 200))
+  learner.record(learner.show(["private", "b"]), chosen: none)
+  learner.forget("private")
+  expect json.encode(learner).contains(`"last_shown":["private","b"]`)
+  expect json.encode(learner).count("private") == 1
+
+  _ = learner.show(["b"])
+  expect not json.encode(learner).contains("private")
+  expect not bytes.encode(learner).contains("private")
+}
+
 test "a learner and a showing carry on after being saved" {
   var learner = Learner<Text>.new(3)
   learner.record(learner.show(letters), chosen: 2)
