@@ -93,11 +93,12 @@ confirms `Learner:same` and `Tally=SavedTally`. For a file it's `:lost` on your 
 the name deletes nothing, and leaves the file readable. If you put a `format.Flat<Tally>` in your own
 JSON, give that record the two counts as fields instead.
 
-**Speed.** A `show` sorts the eligible items. On one core, that took 6 µs for 20 of them, 0.15 ms for
-1,000 and 0.4 s for a million. It's made for short lists: the time also grows with `size` times the
-number eligible, and with `size` for each step. Reordering a whole list in one showing took 2 ms for
-100 places, and 3 s for 1,000. A report on a list of 4 took about 20 ns, whether 20 items were known or
-a million. `fade` and `set_memory` visit every tally, which took 10 to 30 ms for a million.
+**Speed.** A `show` sorts the eligible items. On one core, with Int items and no memory, that took 2 µs
+for 20 of them, 0.04 ms for 1,000 and 0.1 s for a million. It's made for short lists: the time also grows
+with `size` times the number eligible, and with `size` for each step. Reordering a whole list in one
+showing took 5 ms for 100 places, and 5 s for 1,000. With a memory, each of those took about 60% longer.
+A report on a list of 4 took 30 to 60 ns, whether 20 items were known or a million. `fade` and
+`set_memory` visit every tally, which took 1 to 25 ms for a million.
 
 ## Saying how many items were seen
 To `record`, no choice means that the whole list was passed over. If you know how far the person got,
@@ -184,7 +185,7 @@ best over three times as fast, and cost three picks in 100. One every 200 left t
 
 Your figures will differ. With the best appeal at 50%, over 30 runs, the old best stayed on top for 2,335
 visits with no memory, and 36 with one of 200. To try your own appeals, edit measure/main.stet and build
-it with `stet build`. It runs for about two minutes.
+it with `stet build`. It runs for about three minutes.
 
 ## How late a retry can come
 An item that's off the list comes back once its estimate passes that of the last unpinned item on it,
