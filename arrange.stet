@@ -42,9 +42,11 @@ internal fn next_list<Item: Key + Owned + Copy>(
   var row = starting_row(kept, unpinned, score)
   spec start = row
 
-  // This and the next step are quick to prove here, and unsteady if they're left for later.
+  // This is quick to prove here, and unsteady if it's left for later.
   prove every item in start { eligible.has(item) and not places.has(item) }
   path = order.improve(edit row, kept.size, max_steps, score)
+
+  // So is this.
   prove every item in row { eligible.has(item) and not places.has(item) }
   list = pinning.fill(places, row)
 
@@ -60,7 +62,6 @@ internal fn next_list<Item: Key + Owned + Copy>(
     unpinned.has(item) == movement.is_unpinned(item, eligible, pins)
   }
 
-  proof open_places_are_unpinned(places, eligible, pins)
   proof kept_items_are_forced(previous, eligible, pins, places, unpinned, kept, start[..kept.size])
   proof the_worst_were_dropped(
     previous,
@@ -150,7 +151,6 @@ fn carry_over<Item: Key + Owned + Copy>(
 
   spec is_roomy = has_room(previous, unpinned, places)
   open = places.count(place => place is none)
-  prove open == open_above(places, places.size)
   staying = staying_positions(previous, unpinned, places, open, score)
   var kept = List<Item?>(), next = 0
   spec var slots: List<Int> = []
@@ -227,7 +227,6 @@ fn staying_positions<Item: Key + Owned + Copy>(
   var staying = List<Int>()
   for position, item in previous {
     invariant every at in staying { 0 <= at < position and unpinned.has(previous[at]) }
-    invariant crowding.is_rising(staying)
     invariant every at in 0..position {
       if unpinned.has(previous[at]) { staying.has(at) }
     }

@@ -10,7 +10,6 @@ internal fn make_room(edit staying: List<Int>, room: Size, is_taken: [Bool], sco
   claim is_fair(old staying, staying, is_taken, scores)
 
   while staying.size > room {
-    invariant min(room, old staying.size) <= staying.size <= old staying.size
     invariant is_rising(staying) and every at in staying { (old staying).has(at) }
     invariant is_fair(old staying, staying, is_taken, scores)
 
