@@ -60,7 +60,7 @@
 - A learner with a count of 2^56 still loads and shows lists, but a report that would take a count past
   that is refused. With a memory, only the number of reports can be full.
 - Every report makes all the estimates a little more optimistic, so two items that nobody reaches can
-  trade places in time. Optimism that grows for all items alike doesn't credit an unreached one.
+  trade places in time. That doesn't credit an unreached item, since it gains as much if it isn't shown.
 - Every report counts, even a repeat, or one of a showing that was forged or came from another learner.
 - A loaded tally may be larger than the number of reports.
 - An item that's listed twice as eligible counts once, and so does a pin that's given twice.
