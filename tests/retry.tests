@@ -99,6 +99,24 @@ test "a program that sets its memory again at every start doesn't put off a retr
   expect learner == before
 }
 
+// Items 0 and 1 are pinned at the top in turn. Each time, the one that's let go is above items 2
+// and 3, which each keep a pick. So there's always a swap to spend the step on.
+test "a changing pin doesn't use up every step while an item waits" {
+  var learner = with_memory(size: 4, memory: 2)
+  for item in [2, 3] { learner.record(learner.show([item]), chosen: 0) }
+  for _ in 0..2 { learner.record(learner.show([4]), chosen: none) }
+
+  var tries = 0
+  for visit in 0..10_000 {
+    eligible = items[..if visit < 10 { 4 } else { 5 }]
+    showing = learner.show(eligible, [Pin { item: visit % 2, position: 0 }])
+    learner.record(showing, chosen: none)
+    tries += Int(showing.items.has(4))
+  }
+
+  expect tries > 0
+}
+
 // Returns how many reports it takes for an item with only passes to reach an estimate of 40%.
 fn wait_for_a_retry(passes: Int, memory: Int?) -> Int {
   var learner = Learner<Int>.new(1)
