@@ -177,13 +177,41 @@ test "whatever came before, every item keeps being tried while people pass over 
   learner.set_memory(memory)
   eligible = items[..=last_item]
   pins: List<Pin<Int>> = if has_pin and size > 1 { [Pin { item: 0, position: 0 }] } else { [] }
+  expect_retries(edit learner, eligible, [pins], longest_wait: 1000 * memory)
+}
+
+test "every item keeps being tried while pins change, whichever items have been picked" {
+  memory = each(1..=6)
+  var learner = with_memory(size: 4, memory: memory)
+  eligible = items[..6]
+  picked = each(0..64)
+  for item in eligible {
+    if (picked >> item) % 2 == 1 { Event.pick(item).happen(edit learner) }
+  }
+
+  (first, second) = each((0, 0), (1, 1), (0, 2), (3, 0))
+  pin_sets: List<List<Pin<Int>>> = [
+    [Pin { item: 0, position: first }],
+    [Pin { item: 1, position: second }],
+  ]
+  expect_retries(edit learner, eligible, pin_sets, longest_wait: 1100 * memory)
+}
+
+// Everyone passes over the whole list, and the showings take the sets of pins in turn.
+fn expect_retries(
+  edit learner: Learner<Int>,
+  eligible: [Int],
+  pin_sets: [List<Pin<Int>>],
+  longest_wait: Int,
+) {
+  memory = learner.memory else panic("only a memory promises a retry")
 
   // The first rounds could pass on what's left of the past, so they go on until that's long gone.
   var visits = 0
   while visits < 50 * memory {
     var untried = Set.of(eligible)
-    for _ in 0..1000 * memory {
-      showing = learner.show(eligible, pins)
+    for _ in 0..longest_wait {
+      showing = learner.show(eligible, pin_sets[visits % pin_sets.size])
       learner.record(showing, chosen: none)
       visits += 1
       untried.retain(item => not showing.items.has(item))
