@@ -67,7 +67,8 @@
 - A tie never moves an item that's on the list, even in a showing of many steps. Among new items that
   tie, the one that's first in the eligible items goes first.
 - Of the steps that a list could take, it takes the one with the largest gap in estimates. If
-  gaps are equal, it takes the one nearest the top.
+  gaps are equal, it takes the one nearest the top. But if the item that could come in has waited 1,000
+  times the memory, that step goes first, to keep rule 12.
 - A list is only held close to the one just before it. So a first list, or one that follows an empty
   list, is in the best order at once.
 - If the previous list was longer than `size`, its extra items leave just as they do when pins leave no

@@ -208,6 +208,9 @@ item whose passes were the learner's first reports:
   memory, so it gets past e within 10 × memory² × e / (1 − e) / ln(reports + 2) reports. If people keep
   passing over the whole list, every eligible item keeps being tried. With a memory of 200, lists of 4
   from 20 items and no picks, none was off the list for 400 visits.
+- **Swaps can put a retry off further,** if they keep taking the steps, as they may when a pin changes
+  every showing. With a memory, that ends when the item that's next to come in has waited 1,000 times the
+  memory. It then goes ahead of any swap.
 
 ## What's proved
 Each rule is proved here for one type of item, either Text or Int. Your program only proves a rule
@@ -278,7 +281,8 @@ ensures by capping it.
 - That lists settle on the best items for simulated people, and that the best item recovers from an
   unlucky start.
 - That with a memory, every eligible item keeps being tried while people pass over the whole list. That's
-  tested after generated histories, for memories up to 30, and in fixed cases for one of 200.
+  tested after generated histories, for memories up to 30, with changing pins for memories up to 6,
+  and in fixed cases for one of 200.
 - That a pin that changes every showing doesn't push the best items off the list.
 - That giving the number seen steadies the list when people give up early.
 - That fading, or setting a first or smaller memory, never lowers an estimate. The prover can't follow the
@@ -286,7 +290,8 @@ ensures by capping it.
 - That a saved learner no longer names an item that was erased as above.
 - That a report's cost doesn't grow with the number of items known.
 - Which step a list takes when several would improve it, and the order of new items that tie.
-  tests/model.tests compares whole lists with those of a plain model.
+  tests/model.tests compares whole lists with those of a plain model, apart from the step that goes first
+  after a very long wait, which has tests of its own.
 - Which `BadPin` a refused list gives.
 - What the saved forms look like, that those of earlier versions still load, and that a tally with a
   missing count doesn't.

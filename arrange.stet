@@ -17,6 +17,7 @@ internal fn next_list<Item: Key + Owned + Copy>(
   size: Size,
   max_steps: Size,
   score: fn(Item) -> F64,
+  is_overdue: fn(Item) -> Bool = order.is_never_overdue,
 ) -> List<Item> fails BadPin {
   proved require rules.is_distinct(previous)
   proved require every item in eligible { not score(item).is_nan() }
@@ -44,7 +45,7 @@ internal fn next_list<Item: Key + Owned + Copy>(
 
   // This is quick to prove here, and unsteady if it's left for later.
   prove every item in start { eligible.has(item) and not places.has(item) }
-  path = order.improve(edit row, kept.size, max_steps, score)
+  path = order.improve(edit row, kept.size, max_steps, score, is_overdue)
 
   // So is this.
   prove every item in row { eligible.has(item) and not places.has(item) }

@@ -29,12 +29,14 @@ internal fn best<Item: Key + Owned + Copy>(
 // Takes up to `max_steps` steps toward the best order, each time the one that gains most. The first
 // `shown` items of the row are on show, and the rest are waiting. In a step, two neighbors on show
 // trade places, or the last of them gives way to the best that's waiting. A tie moves nothing.
-// Proofs get back the part on show after each step.
+// If the best that's waiting is overdue, it comes in first, so that swaps can't keep it out
+// forever. Proofs get back the part on show after each step.
 internal fn improve<Item: Key + Owned + Copy>(
   edit row: List<Item>,
   shown: Size,
   max_steps: Size,
   score: fn(Item) -> F64,
+  is_overdue: fn(Item) -> Bool = is_never_overdue,
 ) -> ProofOnly<Path<Item>> {
   require shown <= row.size
   proved require every item in row { not score(item).is_nan() }
@@ -64,8 +66,10 @@ internal fn improve<Item: Key + Owned + Copy>(
 
     invariant if rules.is_distinct(old row) { is_within(old row, row, shown, steps) }
     invariant if rules.is_distinct(old row) { only_better_passed(old row, row, score) }
+    invariant if is_settled(old row, shown, score) { row == old row }
 
-    (upper, lower) = best_step(row.map(item => score(item)), shown) else {
+    scores = row.map(item => score(item))
+    (upper, lower) = next_step(scores, shown, at => is_overdue(row[at])) else {
       proof neighbors_settle_all(row, shown, score)
       break
     }
@@ -87,10 +91,20 @@ internal fn improve<Item: Key + Owned + Copy>(
   proof_only(path)
 }
 
+internal fn is_never_overdue<Item>(_: Item) -> Bool { false }
+
 // Returns the positions that an item should rise to and from, or none if no step would raise a
 // better item.
-fn best_step(scores: [F64], shown: Size) -> (Int, Int)? {
-  require shown <= scores.size
+inline fn next_step(scores: [F64], shown: Size, is_overdue: fn(Int) -> Bool) -> (Int, Int)? {
+  entry = best_step(scores, shown, first: max(shown, 1))
+  if entry is some((_, lower)) and is_overdue(lower) { return entry }
+  best_step(scores, shown, first: 1)
+}
+
+// Of the steps that raise a better item from position `first` or below, returns the one that gains
+// most.
+fn best_step(scores: [F64], shown: Size, first: Size) -> (Int, Int)? {
+  require shown <= scores.size and 1 <= first <= max(shown, 1)
   claim if result is some((upper, lower)) {
     0 <= upper < lower < scores.size
       and upper == min(lower, shown) - 1
@@ -102,16 +116,17 @@ fn best_step(scores: [F64], shown: Size) -> (Int, Int)? {
   }
 
   claim if result is none and shown > 0 {
-    every lower in 1..scores.size { not (scores[lower] > scores[min(lower, shown) - 1]) }
+    every lower in first..scores.size { not (scores[lower] > scores[min(lower, shown) - 1]) }
   }
 
   var step: (Int, Int)? = none, most_gain = 0.0
-  for lower in 1..scores.size {
+  for lower in first..scores.size {
     invariant if step is some((to, from)) {
       most_gain > 0.0 and 0 <= to < from < lower and scores[from] > scores[to]
     } else {
       most_gain == 0.0
-        and (shown == 0 or every at in 1..lower { not (scores[at] > scores[min(at, shown) - 1]) })
+        and (shown == 0
+          or every at in first..lower { not (scores[at] > scores[min(at, shown) - 1]) })
     }
 
     invariant shown == 0

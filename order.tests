@@ -17,6 +17,14 @@ test "a new item comes in at the bottom, and climbs a place with each step" {
   expect improved([3, 2, 1, 9], 3, 3) == [9, 3, 2]
 }
 
+test "an overdue item comes in before a swap that gains more, if it's the best and beats the last" {
+  (waiting, expected) = each(([6, 2], [1, 9, 6]), ([6, 7], [9, 1, 5]), ([4, 2], [9, 1, 5]))
+  var row: List<Int> = [1, 9, 5]
+  row.extend(waiting)
+  _ = improve(edit row, 3, 1, number => F64(number), number => number % 2 == 0)
+  expect row[..3] == expected
+}
+
 test "a tie moves nothing" {
   var row: List<Int> = [1, 2, 3, 4]
   _ = improve(edit row, 2, 5, _ => 0.5)

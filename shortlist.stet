@@ -115,6 +115,11 @@ const max_count = 1 << 56  // The largest Size.
 // and more would make a retry later.
 const patience = 10.0
 
+// After a wait of this many times the memory, an item's way onto the list comes before any swap.
+// It's long so that it seldom decides a step, since an item's gap is nearly always the largest by
+// then.
+const longest_patience = 1000
+
 // Makes a learner whose lists have up to `size` items, and move by up to `max_steps` steps from one
 // showing to the next. In a step, two neighbors trade places, or the last item gives way to a new
 // one. Pinned places are stepped over.
@@ -188,8 +193,15 @@ pub fn Learner.show_after(
   }
 
   before = previous?.items else []
-  items =
-    arrange.next_list(before, eligible, pins, @size, @max_steps, item => @optimistic_appeal(item))
+  items = arrange.next_list(
+    before,
+    eligible,
+    pins,
+    @size,
+    @max_steps,
+    item => @optimistic_appeal(item),
+    item => @is_overdue(item),
+  )
   Showing { items }
 }
 
@@ -499,6 +511,10 @@ pub inline fn Learner.optimistic_appeal(self, item: Item) -> F64 {
 fn Learner.widening(self, item: Item) -> F64 {
   memory = @memory else return 1.0
   1.0 + F64(@wait(item)) / (patience * F64(memory))
+}
+
+fn Learner.is_overdue(self, item: Item) -> Bool {
+  @memory is some(memory) and @wait(item) / longest_patience >= memory
 }
 
 // Returns the number of reports since an item was last passed over, or since the learner got a

@@ -3,7 +3,8 @@
 import random
 import shortlist { Learner, Pin, Showing }
 
-// The pins must be ones that can be honored.
+// The pins must be ones that can be honored, and no item may be overdue, which takes 1,000 reports
+// with a memory.
 pub fn expected_list<Item: Key + Owned + Copy>(
   learner: Learner<Item>,
   previous: [Item],

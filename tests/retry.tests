@@ -114,7 +114,7 @@ test "a changing pin doesn't use up every step while an item waits" {
     tries += Int(showing.items.has(4))
   }
 
-  expect tries > 0
+  expect tries == 4  // That's once for each wait of 1,000 times the memory.
 }
 
 // Returns how many reports it takes for an item with only passes to reach an estimate of 40%.
