@@ -100,6 +100,13 @@ test "pins that can't be honored are refused" {
   expect learner.show(["a", "b", "a"], [pin("a", 2)]) fails :too_few_items(2, 2)
 }
 
+test "a pin that's wrong in itself is refused even if its item isn't eligible" {
+  var learner = Learner<Text>.new(3)
+  expect learner.show(["a", "b"], [pin("a", 0), pin("z", 0)]) fails :two_items(0)
+  expect learner.show([], [pin("b", 0)]).items == []
+  expect learner.show([], [pin("b", -1)]) fails :outside_list(-1, 3)
+}
+
 test "a list moves one step at a time, unless more are allowed" {
   var learner = Learner<Text>.new(3), hasty = Learner<Text>.new(3, max_steps: 99)
   learner.record(learner.show(letters), chosen: 2)
@@ -174,11 +181,37 @@ test "a person's first list is in the best order, whatever was last shown" {
   expect shown_backward().show_after(none, ["a", "b", "c", "d"]).items == ["d", "c", "b", "a"]
 }
 
+test "a person's first list doesn't become the learner's last one" {
+  var learner = Learner<Text>.new(3)
+  learner.record(learner.show(["a", "b", "c"]), chosen: 2)
+  expect learner.show_after(none, ["a", "b", "c"]).items == ["c", "a", "b"]
+  expect learner.show(["a", "b", "c"]).items == ["a", "c", "b"]
+}
+
+test "the list after an empty one is in the best order, even with no steps" {
+  var learner = Learner<Text>.new(2, max_steps: 0)
+  learner.record(learner.show(["a", "b"]), chosen: 1)
+  expect learner.show(["a", "b"]).items == ["a", "b"]
+  expect learner.show([]).items == []
+  expect learner.show(["a", "b"]).items == ["b", "a"]
+}
+
 test "a forgotten item starts afresh" {
   var learner = Learner<Text>.new(2)
   learner.record(learner.show(letters), chosen: 1)
   learner.forget("a")
   expect learner.tally("a") == Tally {} and learner.tally("b") == Tally { chosen: 1 }
+}
+
+test "a forgotten item gets a new tally if an earlier showing of it is then reported" {
+  var learner = Learner<Text>.new(2)
+  first = learner.show(["a", "b"])
+  second = learner.show(["a", "b"])
+  learner.record(first, chosen: 0)
+  learner.forget("a")
+  learner.record(second, chosen: 1)
+  expect learner.tally("a") == Tally { passed_over: 1 }
+  expect learner.tally("b") == Tally { chosen: 1 }
 }
 
 test "a forgotten item is only in the saved last list, until a list is shown without it" {

@@ -117,6 +117,18 @@ test "a changing pin doesn't use up every step while an item waits" {
   expect tries == 4  // That's once for each wait of 1,000 times the memory.
 }
 
+test "an old item isn't retried while new ones keep filling the list" {
+  var learner = with_memory(size: 4, memory: 2)
+  learner.record(learner.show_after(none, [0]), chosen: none)
+  for visit in 0..5000 {
+    showing = learner.show([0] + List.filled_by(4, at => 1 + 4 * visit + at))
+    expect not showing.items.has(0)
+    learner.record(showing, chosen: none)
+  }
+
+  expect learner.show([0, -1, -2, -3]).items == [-1, -2, -3, 0]
+}
+
 // Returns how many reports it takes for an item with only passes to reach an estimate of 40%.
 fn wait_for_a_retry(passes: Int, memory: Int?) -> Int {
   var learner = Learner<Int>.new(1)
