@@ -5,7 +5,7 @@
 
 pub module
 
-part errors
+part errors, waits
 
 import bytes { Bytes }
 import json { Json }
@@ -46,8 +46,8 @@ pub type Learner<Item: Key + Owned + Copy> {
   tallies: Map<Item, Tally>,
   last_shown: Showing<Item>,
 
-  // These time each item's wait, and only under a memory. The clock counts the reports since the
-  // learner got one, and `last_passed` has its reading when each item was last passed over.
+  // These time each item's wait, and only waits.stet uses them. A record of their own would change
+  // the saved form.
   clock: Size = 0,
   last_passed: Map<Item, Size> = Map(),
 }
@@ -63,15 +63,6 @@ pub Learner<Item: Key + Owned + Copy + Json> is Json { omits_defaults = true }
 pub Learner<Item: Key + Owned + Copy + Bytes<For>> is Bytes
 
 const max_count = 1 << 56  // The largest Size.
-
-// A wait of this many times the memory doubles an item's z². Fewer would make lists more restless,
-// and more would make a retry later.
-const patience = 10.0
-
-// After a wait of this many times the memory, an item's way onto the list comes before any swap.
-// It's long so that it seldom decides a step, since an item's gap is nearly always the largest by
-// then.
-const longest_patience = 1000
 
 // Makes a learner whose lists have up to `size` items, and move by up to `max_steps` steps from one
 // showing to the next. In a step, two neighbors trade places, or the last item gives way to a new
@@ -335,16 +326,6 @@ fn Learner.count_report(edit self, list: [Item], chosen: Int?) {
   }
 }
 
-// Moves the clock on by the report that was just counted, which passed over these items.
-fn Learner.time_waits(edit self, passed: [Item]) {
-  proved require @clock < @reports
-  claim @has_timed_waits(old self, passed)
-
-  if @memory is none { return }
-  @clock += 1
-  for item in passed { @last_passed[item] = @clock }
-}
-
 // What's kept of an item's tally when a report reaches it.
 spec fn Learner.kept(self, item: Item) -> Tally {
   counts = @tally(item)
@@ -404,8 +385,7 @@ pub fn Learner.set_memory(edit self, memory: Int?) fails BadMemory {
     @memory = limit
   } else {
     @memory = none
-    @last_passed.clear()
-    @clock = 0
+    @drop_all_waits()
   }
 }
 
@@ -427,7 +407,7 @@ pub fn Learner.fade(edit self) {
 
   for _, edit counts in @tallies { counts = counts.halved() }
   @tallies.retain((_, counts) => counts.total() > 0)
-  @last_passed.retain((item, _) => @tallies.has(item))
+  @drop_waits_of_unknown_items()
 }
 
 // Drops what's known about an item that's gone for good, which frees its memory, or about one that
@@ -442,7 +422,7 @@ pub fn Learner.forget(edit self, item: Item) {
   }
 
   @tallies.swap_remove(item)
-  @last_passed.swap_remove(item)
+  @drop_wait(item)
 }
 
 // Returns how often an item has been chosen and passed over.
@@ -458,18 +438,3 @@ pub inline fn Learner.optimistic_appeal(self, item: Item) -> F64 {
 
   @tally(item).widened_appeal(@reports, @widening(item))
 }
-
-// A memory keeps the listed items' estimates from falling far, however often they're passed over.
-// So an item that's waiting has to rise to meet them.
-fn Learner.widening(self, item: Item) -> F64 {
-  memory = @memory else return 1.0
-  1.0 + F64(@wait(item)) / (patience * F64(memory))
-}
-
-fn Learner.is_overdue(self, item: Item) -> Bool {
-  @memory is some(memory) and @wait(item) / longest_patience >= memory
-}
-
-// Returns the number of reports since an item was last passed over, or since the learner got a
-// memory if that's later. A pick doesn't end a wait, since it would then lower the item's estimate.
-internal fn Learner.wait(self, item: Item) -> Size { @clock - (@last_passed.get(item) else 0) }
