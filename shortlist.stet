@@ -2,10 +2,13 @@
 //
 // People read a list from the top until something suits. So the items above the one that they chose
 // were passed over, and those below it were never seen. Positions count from 0.
+//
+// This file has the saved types and the public calls, with their claims. The terms that those
+// claims use are in learner_rules.stet.
 
 pub module
 
-part errors, waits
+part errors, learner_rules, reports, waits
 
 import bytes { Bytes }
 import json { Json }
@@ -62,7 +65,9 @@ pub Showing<Item: Key + Owned + Copy + Bytes<For>> is Bytes
 pub Learner<Item: Key + Owned + Copy + Json> is Json { omits_defaults = true }
 pub Learner<Item: Key + Owned + Copy + Bytes<For>> is Bytes
 
-const max_count = 1 << 56  // The largest Size.
+// The largest Size. The claims write it as `1 << 56`, the limit that README.md gives, so that a
+// slip here would fail a proof instead of changing what they say.
+const max_count = 1 << 56
 
 // Makes a learner whose lists have up to `size` items, and move by up to `max_steps` steps from one
 // showing to the next. In a step, two neighbors trade places, or the last item gives way to a new
@@ -149,33 +154,19 @@ pub fn Learner.show_after(
   Showing { items }
 }
 
-spec fn Learner.may_follow(
-  self,
-  before: [Item],
-  after: [Item],
-  eligible: [Item],
-  pins: [Pin<Item>],
-) -> Bool {
-  movement.follows(before, after, eligible, pins, @max_steps, item => @optimistic_appeal(item))
-}
-
-spec fn Learner.is_best(self, list: [Item], eligible: [Item], pins: [Pin<Item>]) -> Bool {
-  movement.is_best(list, eligible, pins, item => @optimistic_appeal(item))
-}
-
 // Learns from the position that was chosen in a showing, or from `none` if the person read it all
 // and chose nothing. Showings can be reported late, in any order or never, but each call counts.
 // If an item that they reached has a total that equals the memory, its tally is halved first.
 pub fn Learner.record(edit self, showing: Showing<Item>, chosen: Int?)
     fails NoSuchPosition | CountIsFull {
-  spec passed = chosen else showing.items.size
+  spec passed_count = chosen else showing.items.size
   spec is_outside = chosen is some(position) and not (0 <= position < showing.items.size)
 
   claim never panics
-  claim fails == (is_outside or not (old self).counts_would_fit(showing.items, passed))
+  claim fails == (is_outside or not (old self).counts_would_fit(showing.items, passed_count))
   claim if old @memory is not none { fails == (is_outside or old @reports == 1 << 56) }
   claim if is_outside {
-    fails NoSuchPosition { position: passed, size: showing.items.size }
+    fails NoSuchPosition { position: passed_count, size: showing.items.size }
   } else {
     succeeds or fails CountIsFull {}
   }
@@ -186,23 +177,25 @@ pub fn Learner.record(edit self, showing: Showing<Item>, chosen: Int?)
   // The items above the choice are passed over once, and the chosen one is credited once.
   claim if succeeds {
     every position, item in showing.items {
-      if position <= passed {
-        @tally(item).passed_over == (old self).kept(item).passed_over + Int(position < passed)
-          and @tally(item).chosen == (old self).kept(item).chosen + Int(position == passed)
+      if position <= passed_count {
+        @tally(item).passed_over
+            == (old self).tally_to_add_to(item).passed_over + Int(position < passed_count)
+          and @tally(item).chosen
+            == (old self).tally_to_add_to(item).chosen + Int(position == passed_count)
       }
     }
   }
 
   // Nothing is held for or against an item that was below the choice, or wasn't shown.
   claim every position, item in showing.items {
-    if position > passed { @tally(item) == (old self).tally(item) }
+    if position > passed_count { @tally(item) == (old self).tally(item) }
   }
 
   claim every item: Item {
     showing.items.has(item) or @tally(item) == (old self).tally(item)
   }
 
-  claim if succeeds { @has_timed_waits(old self, showing.items[..passed]) }
+  claim if succeeds { @has_timed_waits(old self, showing.items[..passed_count]) }
 
   showing.check_position(chosen)
   @count_report(showing.items, chosen)
@@ -215,7 +208,7 @@ pub fn Learner.record(edit self, showing: Showing<Item>, chosen: Int?)
 // This is a call of its own so that callers of `record` don't have to handle its failures.
 pub fn Learner.record_seen(edit self, showing: Showing<Item>, chosen: Int?, seen: Int)
     fails NoSuchPosition | BadSeenCount | ChoiceNotSeen | CountIsFull {
-  spec passed = chosen else seen
+  spec passed_count = chosen else seen
 
   claim never panics
   claim if chosen is some(position) and not (0 <= position < showing.items.size) {
@@ -224,7 +217,7 @@ pub fn Learner.record_seen(edit self, showing: Showing<Item>, chosen: Int?, seen
     fails BadSeenCount { seen, size: showing.items.size }
   } else if chosen is some(position) and position >= seen {
     fails ChoiceNotSeen { position, seen }
-  } else if (old self).counts_would_fit(showing.items[..seen], passed) {
+  } else if (old self).counts_would_fit(showing.items[..seen], passed_count) {
     succeeds
   } else {
     fails CountIsFull {}
@@ -236,127 +229,33 @@ pub fn Learner.record_seen(edit self, showing: Showing<Item>, chosen: Int?, seen
   // The items that were seen are passed over once, down to the chosen one, which is credited once.
   claim if succeeds {
     every position, item in showing.items {
-      if position < seen and position <= passed {
-        @tally(item).passed_over == (old self).kept(item).passed_over + Int(position < passed)
-          and @tally(item).chosen == (old self).kept(item).chosen + Int(chosen == position)
+      if position < seen and position <= passed_count {
+        @tally(item).passed_over
+            == (old self).tally_to_add_to(item).passed_over + Int(position < passed_count)
+          and @tally(item).chosen
+            == (old self).tally_to_add_to(item).chosen + Int(chosen == position)
       }
     }
   }
 
   // An item that wasn't seen, or was below the choice, keeps its tally, or still has none.
   claim every position, item in showing.items {
-    if position >= seen or position > passed { @tallies.get(item) == (old @tallies).get(item) }
+    if position >= seen or position > passed_count {
+      @tallies.get(item) == (old @tallies).get(item)
+    }
   }
 
   claim every item: Item {
     showing.items.has(item) or @tallies.get(item) == (old @tallies).get(item)
   }
 
-  claim if succeeds { @has_timed_waits(old self, showing.items[..passed]) }
+  claim if succeeds { @has_timed_waits(old self, showing.items[..passed_count]) }
 
   showing.check_position(chosen)
   if not (0 <= seen <= showing.items.size) { fail BadSeenCount { seen, size: showing.items.size } }
   if chosen is some(position) and position >= seen { fail ChoiceNotSeen { position, seen } }
 
   @count_report(showing.items[..seen], chosen)
-}
-
-// One more report has been counted, and the settings and the last list are as they were.
-spec fn Learner.has_one_more_report(self, before: Learner<Item>) -> Bool {
-  @reports == before.reports + 1 and identical(self, Learner {
-    ..before,
-    reports: @reports,
-    tallies: @tallies,
-    clock: @clock,
-    last_passed: @last_passed,
-  })
-}
-
-// Under a memory, the items that were passed over start a new wait, and all others have waited one
-// report longer, whether they were shown or not.
-spec fn Learner.has_timed_waits(self, before: Learner<Item>, passed: [Item]) -> Bool {
-  if @memory is none {
-    return @clock == before.clock and identical(@last_passed, before.last_passed)
-  }
-
-  every item: Item {
-    @wait(item) == if passed.has(item) { 0 } else { before.wait(item) + 1 }
-  }
-}
-
-fn Showing.check_position(self, chosen: Int?) {
-  if chosen is some(position) and not (0 <= position < @items.size) {
-    fail NoSuchPosition { position, size: @items.size }
-  }
-}
-
-// Counts a report from someone who read down these items until they chose one, or ran out.
-fn Learner.count_report(edit self, list: [Item], chosen: Int?) {
-  proved require rules.is_distinct(list)
-  proved require if chosen is some(position) { 0 <= position < list.size }
-
-  passed = chosen else list.size
-  if not @can_count(list, passed) { fail CountIsFull {} }
-
-  @reports += 1
-  @time_waits(list[..passed])
-  for position, item in list {
-    invariant position <= passed
-    invariant every at, other in list {
-      if at < position {
-        @tally(other).chosen == (old self).kept(other).chosen
-          and @tally(other).passed_over == (old self).kept(other).passed_over + 1
-      } else {
-        @tallies.get(other) == (old @tallies).get(other)
-      }
-    }
-
-    invariant every other: Item {
-      list.has(other) or @tallies.get(other) == (old @tallies).get(other)
-    }
-
-    edit counts = @tallies.get_or_insert(item, Tally {})
-    if @memory is some(limit) and counts.total() == limit { counts = counts.halved() }
-    if chosen == position {
-      counts.chosen += 1
-      return
-    }
-
-    counts.passed_over += 1
-  }
-}
-
-// What's kept of an item's tally when a report reaches it.
-spec fn Learner.kept(self, item: Item) -> Tally {
-  counts = @tally(item)
-  if @memory is some(limit) and counts.chosen + counts.passed_over == limit {
-    counts.halved()
-  } else {
-    counts
-  }
-}
-
-// Says whether there's room in each count that a report would add to.
-fn Learner.can_count(self, list: [Item], passed: Size) -> Bool {
-  claim result == @counts_would_fit(list, passed)
-
-  if @reports == max_count { return false }
-  if @memory is not none { return true }  // Halving makes room.
-  for position, item in list {
-    invariant position <= passed
-
-    if position == passed { return @tally(item).chosen < max_count }
-    if @tally(item).passed_over == max_count { return false }
-  }
-
-  true
-}
-
-spec fn Learner.counts_would_fit(self, list: [Item], passed: Int) -> Bool {
-  @reports + 1 <= 1 << 56 and every position, item in list {
-    @kept(item).passed_over + Int(position < passed) <= 1 << 56
-      and @kept(item).chosen + Int(position == passed) <= 1 << 56
-  }
 }
 
 // Sets the largest total that any one item's tally may have, or `none` for no limit. Each tally

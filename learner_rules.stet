@@ -1,0 +1,59 @@
+// What's promised about a learner's calls, in the terms that their claims use. None of this is
+// compiled.
+
+part of shortlist
+
+spec fn Learner.may_follow(
+  self,
+  before: [Item],
+  after: [Item],
+  eligible: [Item],
+  pins: [Pin<Item>],
+) -> Bool {
+  movement.follows(before, after, eligible, pins, @max_steps, item => @optimistic_appeal(item))
+}
+
+spec fn Learner.is_best(self, list: [Item], eligible: [Item], pins: [Pin<Item>]) -> Bool {
+  movement.is_best(list, eligible, pins, item => @optimistic_appeal(item))
+}
+
+// One more report has been counted, and the settings and the last list are as they were.
+spec fn Learner.has_one_more_report(self, before: Learner<Item>) -> Bool {
+  @reports == before.reports + 1 and identical(self, Learner {
+    ..before,
+    reports: @reports,
+    tallies: @tallies,
+    clock: @clock,
+    last_passed: @last_passed,
+  })
+}
+
+// Under a memory, the items that were passed over start a new wait, and all others have waited one
+// report longer, whether they were shown or not.
+spec fn Learner.has_timed_waits(self, before: Learner<Item>, passed_items: [Item]) -> Bool {
+  if @memory is none {
+    return @clock == before.clock and identical(@last_passed, before.last_passed)
+  }
+
+  every item: Item {
+    @wait(item) == if passed_items.has(item) { 0 } else { before.wait(item) + 1 }
+  }
+}
+
+// An item's tally as a report finds it, after any halving to make room.
+spec fn Learner.tally_to_add_to(self, item: Item) -> Tally {
+  counts = @tally(item)
+  if @memory is some(limit) and counts.chosen + counts.passed_over == limit {
+    counts.halved()
+  } else {
+    counts
+  }
+}
+
+// No count that the report would add to is at its limit.
+spec fn Learner.counts_would_fit(self, list: [Item], passed_count: Int) -> Bool {
+  @reports + 1 <= 1 << 56 and every position, item in list {
+    @tally_to_add_to(item).passed_over + Int(position < passed_count) <= 1 << 56
+      and @tally_to_add_to(item).chosen + Int(position == passed_count) <= 1 << 56
+  }
+}
