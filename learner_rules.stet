@@ -17,6 +17,59 @@ spec fn Learner.is_best(self, list: [Item], eligible: [Item], pins: [Pin<Item>])
   movement.is_best(list, eligible, pins, item => @optimistic_appeal(item))
 }
 
+// All that an accepted report does, for a person who saw the first `seen` of the items shown.
+spec fn Learner.has_counted(
+  self,
+  before: Learner<Item>,
+  shown: [Item],
+  chosen: Int?,
+  seen: Int,
+) -> Bool {
+  passed_count = chosen else seen
+  0 <= passed_count <= shown.size
+    and @has_one_more_report(before)
+    and @has_tallied_the_reached(before, shown, chosen, seen)
+    and @has_left_the_rest_alone(before, shown, chosen, seen)
+    and @has_timed_waits(before, shown[..passed_count])
+}
+
+// The items that were seen are passed over once, down to the chosen one, which is credited once.
+spec fn Learner.has_tallied_the_reached(
+  self,
+  before: Learner<Item>,
+  shown: [Item],
+  chosen: Int?,
+  seen: Int,
+) -> Bool {
+  passed_count = chosen else seen
+  every position, item in shown {
+    if position < seen and position <= passed_count {
+      @tally(item).passed_over
+          == before.tally_to_add_to(item).passed_over + Int(position < passed_count)
+        and @tally(item).chosen == before.tally_to_add_to(item).chosen + Int(chosen == position)
+    }
+  }
+}
+
+// An item that was below the choice, wasn't seen or wasn't shown keeps its tally, or still has
+// none.
+spec fn Learner.has_left_the_rest_alone(
+  self,
+  before: Learner<Item>,
+  shown: [Item],
+  chosen: Int?,
+  seen: Int,
+) -> Bool {
+  (every position, item in shown {
+    if position >= seen or position > (chosen else seen) {
+      @tallies.get(item) == before.tallies.get(item)
+    }
+  })
+    and every item: Item {
+      shown.has(item) or @tallies.get(item) == before.tallies.get(item)
+    }
+}
+
 // One more report has been counted, and the settings and the last list are as they were.
 spec fn Learner.has_one_more_report(self, before: Learner<Item>) -> Bool {
   @reports == before.reports + 1 and identical(self, Learner {

@@ -172,30 +172,9 @@ pub fn Learner.record(edit self, showing: Showing<Item>, chosen: Int?)
   }
 
   claim if fails { identical(self, old self) }
-  claim if succeeds { @has_one_more_report(old self) }
-
-  // The items above the choice are passed over once, and the chosen one is credited once.
   claim if succeeds {
-    every position, item in showing.items {
-      if position <= passed_count {
-        @tally(item).passed_over
-            == (old self).tally_to_add_to(item).passed_over + Int(position < passed_count)
-          and @tally(item).chosen
-            == (old self).tally_to_add_to(item).chosen + Int(position == passed_count)
-      }
-    }
+    @has_counted(old self, showing.items, chosen, seen: showing.items.size)
   }
-
-  // Nothing is held for or against an item that was below the choice, or wasn't shown.
-  claim every position, item in showing.items {
-    if position > passed_count { @tally(item) == (old self).tally(item) }
-  }
-
-  claim every item: Item {
-    showing.items.has(item) or @tally(item) == (old self).tally(item)
-  }
-
-  claim if succeeds { @has_timed_waits(old self, showing.items[..passed_count]) }
 
   showing.check_position(chosen)
   @count_report(showing.items, chosen)
@@ -208,8 +187,6 @@ pub fn Learner.record(edit self, showing: Showing<Item>, chosen: Int?)
 // This is a call of its own so that callers of `record` don't have to handle its failures.
 pub fn Learner.record_seen(edit self, showing: Showing<Item>, chosen: Int?, seen: Int)
     fails NoSuchPosition | BadSeenCount | ChoiceNotSeen | CountIsFull {
-  spec passed_count = chosen else seen
-
   claim never panics
   claim if chosen is some(position) and not (0 <= position < showing.items.size) {
     fails NoSuchPosition { position, size: showing.items.size }
@@ -217,39 +194,14 @@ pub fn Learner.record_seen(edit self, showing: Showing<Item>, chosen: Int?, seen
     fails BadSeenCount { seen, size: showing.items.size }
   } else if chosen is some(position) and position >= seen {
     fails ChoiceNotSeen { position, seen }
-  } else if (old self).counts_would_fit(showing.items[..seen], passed_count) {
+  } else if (old self).counts_would_fit(showing.items[..seen], chosen else seen) {
     succeeds
   } else {
     fails CountIsFull {}
   }
 
   claim if fails { identical(self, old self) }
-  claim if succeeds { @has_one_more_report(old self) }
-
-  // The items that were seen are passed over once, down to the chosen one, which is credited once.
-  claim if succeeds {
-    every position, item in showing.items {
-      if position < seen and position <= passed_count {
-        @tally(item).passed_over
-            == (old self).tally_to_add_to(item).passed_over + Int(position < passed_count)
-          and @tally(item).chosen
-            == (old self).tally_to_add_to(item).chosen + Int(chosen == position)
-      }
-    }
-  }
-
-  // An item that wasn't seen, or was below the choice, keeps its tally, or still has none.
-  claim every position, item in showing.items {
-    if position >= seen or position > passed_count {
-      @tallies.get(item) == (old @tallies).get(item)
-    }
-  }
-
-  claim every item: Item {
-    showing.items.has(item) or @tallies.get(item) == (old @tallies).get(item)
-  }
-
-  claim if succeeds { @has_timed_waits(old self, showing.items[..passed_count]) }
+  claim if succeeds { @has_counted(old self, showing.items, chosen, seen) }
 
   showing.check_position(chosen)
   if not (0 <= seen <= showing.items.size) { fail BadSeenCount { seen, size: showing.items.size } }
