@@ -17,7 +17,7 @@ internal fn next_list<Item: Key + Owned + Copy>(
   size: Size,
   max_steps: Size,
   score: fn(Item) -> F64,
-  is_overdue: fn(Item) -> Bool = order.is_never_overdue,
+  is_overdue: fn(Item) -> Bool,
 ) -> List<Item> fails BadPin {
   proved require rules.is_distinct(previous)
   proved require every item in eligible { not score(item).is_nan() }

@@ -6,7 +6,15 @@ fn next(
   max_steps: Size = 0,
 ) -> List<Int> {
   as_pins = pins.map(((item, position)) => Pin<Int> { item, position })
-  next_list(previous, eligible, as_pins, 4, max_steps, number => F64(number))
+  next_list(
+    previous,
+    eligible,
+    as_pins,
+    4,
+    max_steps,
+    number => F64(number),
+    is_overdue: _ => false,
+  )
 }
 
 test "a first list is in the best order at once" {

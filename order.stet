@@ -26,17 +26,15 @@ internal fn best<Item: Key + Owned + Copy>(
   ranked
 }
 
-// Takes up to `max_steps` steps toward the best order, each time the one that gains most. The first
-// `shown` items of the row are on show, and the rest are waiting. In a step, two neighbors on show
-// trade places, or the last of them gives way to the best that's waiting. A tie moves nothing.
-// If the best that's waiting is overdue, it comes in first, so that swaps can't keep it out
-// forever. Proofs get back the part on show after each step.
+// Takes up to `max_steps` steps toward the best order, each as `next_step` chooses. The first
+// `shown` items of the row are on show, and the rest are off the list. Proofs get back the part on
+// show after each step.
 internal fn improve<Item: Key + Owned + Copy>(
   edit row: List<Item>,
   shown: Size,
   max_steps: Size,
   score: fn(Item) -> F64,
-  is_overdue: fn(Item) -> Bool = is_never_overdue,
+  is_overdue: fn(Item) -> Bool,
 ) -> ProofOnly<Path<Item>> {
   require shown <= row.size
   proved require every item in row { not score(item).is_nan() }
@@ -69,14 +67,15 @@ internal fn improve<Item: Key + Owned + Copy>(
     invariant if is_settled(old row, shown, score) { row == old row }
 
     scores = row.map(item => score(item))
-    (upper, lower) = next_step(scores, shown, at => is_overdue(row[at])) else {
+    Step { upper, lower, .. } = next_step(scores, shown, at => is_overdue(row[at])) else {
       proof neighbors_settle_all(row, shown, score)
       break
     }
 
     spec before = row
 
-    // An item that leaves waits at the front, so that it comes back before any that it ties with.
+    // An item that leaves goes just below the list, so that it comes back before any that it ties
+    // with.
     row[upper..=lower].rotate_right(1)
 
     proof a_swap_changes_two(old row, before, row, upper, lower, shown)
@@ -91,59 +90,91 @@ internal fn improve<Item: Key + Owned + Copy>(
   proof_only(path)
 }
 
-internal fn is_never_overdue<Item>(_: Item) -> Bool { false }
+// Raises the item at `lower` to `upper`, past one whose score is less by `gain`. In a swap, they're
+// neighbors on show. In an entry, an item from off the list takes the last place on show.
+data Step { upper: Int, lower: Int, gain: F64 }
 
-// Returns the positions that an item should rise to and from, or none if no step would raise a
-// better item.
-inline fn next_step(scores: [F64], shown: Size, is_overdue: fn(Int) -> Bool) -> (Int, Int)? {
-  entry = best_step(scores, shown, first: max(shown, 1))
-  if entry is some((_, lower)) and is_overdue(lower) { return entry }
-  best_step(scores, shown, first: 1)
+// Returns the step that gains most, and of equal ones the highest, or none if no step would raise a
+// better item. But an overdue item's entry goes first, so that swaps can't keep it out forever.
+inline fn next_step(scores: [F64], shown: Size, is_overdue: fn(Int) -> Bool) -> Step? {
+  entry = best_entry(scores, shown) else return best_swap(scores, shown)
+  if is_overdue(entry.lower) { return entry }
+  if best_swap(scores, shown) is some(swap) and swap.gain >= entry.gain { swap } else { entry }
 }
 
-// Of the steps that raise a better item from position `first` or below, returns the one that gains
-// most.
-fn best_step(scores: [F64], shown: Size, first: Size) -> (Int, Int)? {
-  require shown <= scores.size and 1 <= first <= max(shown, 1)
-  claim if result is some((upper, lower)) {
-    0 <= upper < lower < scores.size
-      and upper == min(lower, shown) - 1
-      and scores[lower] > scores[upper]
+// Of the swaps that raise a better item, returns the first that gains most.
+fn best_swap(scores: [F64], shown: Size) -> Step? {
+  require shown <= scores.size
+
+  // The bounds are claimed by themselves, since only a short claim removes a caller's guards.
+  claim if result is some(step) { 0 <= step.upper < step.lower < shown }
+  claim if result is some(step) {
+    step.is_upward(scores, shown)
+  } else {
+    every lower in 1..shown { not (scores[lower] > scores[lower - 1]) }
   }
 
-  claim if result is some((upper, lower)) {
-    every passed in upper..lower { not (scores[passed] >= scores[lower]) }
-  }
-
-  claim if result is none and shown > 0 {
-    every lower in first..scores.size { not (scores[lower] > scores[min(lower, shown) - 1]) }
-  }
-
-  var step: (Int, Int)? = none, most_gain = 0.0
-  for lower in first..scores.size {
-    invariant if step is some((to, from)) {
-      most_gain > 0.0 and 0 <= to < from < lower and scores[from] > scores[to]
+  var step: Step? = none, most_gain = 0.0
+  for lower in 1..shown {
+    invariant if step is some(found) {
+      most_gain > 0.0 and found.is_upward(scores, shown) and found.lower < shown
     } else {
-      most_gain == 0.0
-        and (shown == 0
-          or every at in first..lower { not (scores[at] > scores[min(at, shown) - 1]) })
+      most_gain == 0.0 and every at in 1..lower { not (scores[at] > scores[at - 1]) }
     }
 
-    invariant shown == 0
-      or every at in shown..lower { not (scores[at] - scores[shown - 1] > most_gain) }
-
-    upper = min(lower, shown) - 1
-    if upper >= 0 and scores[lower] - scores[upper] > most_gain {
-      prove every passed in upper..lower { not (scores[passed] >= scores[lower]) } by {
-        higher_gains_more(scores[passed], scores[lower], scores[upper], most_gain)
-      }
-
-      step = (upper, lower)
-      most_gain = scores[lower] - scores[upper]
+    gain = scores[lower] - scores[lower - 1]
+    if gain > most_gain {
+      step = Step { upper: lower - 1, lower, gain }
+      most_gain = gain
     }
   }
 
   step
+}
+
+// Of the entries that bring in a better item, returns the first that gains most.
+fn best_entry(scores: [F64], shown: Size) -> Step? {
+  require shown <= scores.size
+  claim if result is some(step) { 0 <= step.upper < step.lower < scores.size }
+  claim if result is some(step) {
+    step.is_upward(scores, shown)
+  } else {
+    shown == 0 or every lower in shown..scores.size { not (scores[lower] > scores[shown - 1]) }
+  }
+
+  if shown == 0 { return none }
+
+  upper = shown - 1
+  var step: Step? = none, most_gain = 0.0
+  for lower in shown..scores.size {
+    invariant if step is some(found) {
+      most_gain > 0.0 and found.is_upward(scores, shown)
+    } else {
+      most_gain == 0.0
+    }
+
+    invariant every at in shown..lower { not (scores[at] - scores[upper] > most_gain) }
+
+    gain = scores[lower] - scores[upper]
+    if gain > most_gain {
+      prove every at in upper..lower { not (scores[at] >= scores[lower]) } by {
+        higher_gains_more(scores[at], scores[lower], scores[upper], most_gain)
+      }
+
+      step = Step { upper, lower, gain }
+      most_gain = gain
+    }
+  }
+
+  step
+}
+
+// The step is a swap or an entry, and its item scores higher than each that it gets ahead of.
+spec fn Step.is_upward(self, scores: [F64], shown: Int) -> Bool {
+  0 <= @upper < @lower < scores.size
+    and @upper == min(@lower, shown) - 1
+    and scores[@lower] > scores[@upper]
+    and every at in @upper..@lower { not (scores[at] >= scores[@lower]) }
 }
 
 // Any item that scores higher than one of those that are ranked is ranked above it.
@@ -165,7 +196,7 @@ pub spec fn is_settled<Item: Exact>(row: [Item], shown: Int, score: fn(Item) -> 
   }
 }
 
-// No item has moved by more than `limit` places. All that are waiting count as just below the list.
+// No item has moved by more than `limit` places. Being off the list counts as just below it.
 pub spec fn is_within<Item: Exact>(before: [Item], after: [Item], shown: Int, limit: Int) -> Bool {
   every from in 0..before.size {
     every to in 0..after.size {

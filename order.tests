@@ -1,7 +1,7 @@
 // Each number is its own score.
 fn improved(row: [Int], shown: Size, max_steps: Size) -> List<Int> {
   var changed = copy row
-  _ = improve(edit changed, shown, max_steps, number => F64(number))
+  _ = improve(edit changed, shown, max_steps, number => F64(number), is_overdue: _ => false)
   copy changed[..shown]
 }
 
@@ -18,16 +18,18 @@ test "a new item comes in at the bottom, and climbs a place with each step" {
 }
 
 test "an overdue item comes in before a swap that gains more, if it's the best and beats the last" {
-  (waiting, expected) = each(([6, 2], [1, 9, 6]), ([6, 7], [9, 1, 5]), ([4, 2], [9, 1, 5]))
+  (off_list, expected) = each(([6, 2], [1, 9, 6]), ([6, 7], [9, 1, 5]), ([4, 2], [9, 1, 5]))
   var row: List<Int> = [1, 9, 5]
-  row.extend(waiting)
+  row.extend(off_list)
   _ = improve(edit row, 3, 1, number => F64(number), number => number % 2 == 0)
   expect row[..3] == expected
 }
 
+test "a swap goes before an entry that gains as much" { expect improved([1, 3, 5], 2, 1) == [3, 1] }
+
 test "a tie moves nothing" {
   var row: List<Int> = [1, 2, 3, 4]
-  _ = improve(edit row, 2, 5, _ => 0.5)
+  _ = improve(edit row, 2, 5, _ => 0.5, is_overdue: _ => false)
   expect row == [1, 2, 3, 4]
 }
 

@@ -28,11 +28,11 @@ pub fn expected_list<Item: Key + Owned + Copy>(
   }
 
   slots = forced_slots(previous, staying, open)
-  var waiting = unpinned.filter(item => not slots.has(item))
-  waiting.sort_by(item => -learner.optimistic_appeal(item))
+  var off_list = unpinned.filter(item => not slots.has(item))
+  off_list.sort_by(item => -learner.optimistic_appeal(item))
   var row = List<Item>()
-  for slot in slots { row.push(slot else waiting.remove(0)) }
-  for _ in 0..learner.max_steps { take_step(learner, edit row, edit waiting) }
+  for slot in slots { row.push(slot else off_list.remove(0)) }
+  for _ in 0..learner.max_steps { take_step(learner, edit row, edit off_list) }
 
   for position in positions {
     if active.first_where(pin => pin.position == position) is some(pin) {
@@ -70,16 +70,16 @@ fn forced_slots<Item: Key + Owned + Copy>(
 fn take_step<Item: Key + Owned + Copy>(
   learner: Learner<Item>,
   edit row: List<Item>,
-  edit waiting: List<Item>,
+  edit off_list: List<Item>,
 ) {
-  waiting.sort_by(item => -learner.optimistic_appeal(item))
-  scores = (row + waiting.first_items(1)).map(item => learner.optimistic_appeal(item))
+  off_list.sort_by(item => -learner.optimistic_appeal(item))
+  scores = (row + off_list.first_items(1)).map(item => learner.optimistic_appeal(item))
   gaps = List.filled_by(max(scores.size - 1, 0), at => scores[at + 1] - scores[at])
   largest = gaps.max() else return
   if largest <= 0.0 { return }
 
   at = gaps.find(largest) else panic("the largest gap is one of them")
-  if at + 1 < row.size { row.swap(at, at + 1) } else { swap(edit row[at], edit waiting[0]) }
+  if at + 1 < row.size { row.swap(at, at + 1) } else { swap(edit row[at], edit off_list[0]) }
 }
 
 // Returns a showing of exactly these items. To a new learner they all tie, so they keep their
