@@ -40,23 +40,23 @@ internal fn next_list<Item: Key + Owned + Copy>(
 
   // From here until the pins are put back, only the open places count.
   kept = carry_over(previous, unpinned, places, score)
-  var row = starting_row(kept, unpinned, score)
-  spec start = row
+  var lineup = starting_lineup(kept, unpinned, score)
+  spec start = lineup
 
   // This is quick to prove here, and unsteady if it's left for later.
   prove every item in start { eligible.has(item) and not places.has(item) }
-  path = order.improve(edit row, kept.size, max_steps, score, is_overdue)
+  path = order.improve(edit lineup, kept.size, max_steps, score, is_overdue)
 
   // So is this.
-  prove every item in row { eligible.has(item) and not places.has(item) }
-  list = pinning.fill(places, row)
+  prove every item in lineup { eligible.has(item) and not places.has(item) }
+  list = pinning.fill(places, lineup)
 
   // If nothing forced a move, each item started where it was, so only the steps have moved it.
   prove if rules.is_unforced(previous, list, eligible, pins) {
     rules.is_familiar(previous, list, eligible, pins, max_steps)
   } by {
     old_pins_leave_room(previous, eligible, pins, places, unpinned)
-    limit_carries_to_list(previous, list, eligible, pins, places, start, row, max_steps)
+    limit_carries_to_list(previous, list, eligible, pins, places, start, lineup, max_steps)
   }
 
   prove every item: Item {
@@ -75,17 +75,17 @@ internal fn next_list<Item: Key + Owned + Copy>(
     score,
   )
   proof gaps_hold_the_newcomers(previous, eligible, pins, unpinned, kept, start, score)
-  prove if order.is_settled(row, kept.size, score) {
-    movement.is_best(row[..kept.size], eligible, pins, score)
+  prove if order.is_settled(lineup, kept.size, score) {
+    movement.is_best(lineup[..kept.size], eligible, pins, score)
   } by {
-    settled_is_best(start, row, kept.size, unpinned, eligible, pins, score)
+    settled_is_best(start, lineup, kept.size, unpinned, eligible, pins, score)
   }
 
-  prove movement.is_row_of(row[..kept.size], list, eligible, pins)
+  prove movement.is_row_of(lineup[..kept.size], list, eligible, pins)
   prove movement.leads_to(path, previous, list, eligible, pins, max_steps, score)
   prove if previous.is_empty() { movement.is_best(list, eligible, pins, score) } by {
     all_gaps_settle(start, kept, unpinned, score)
-    best_row_makes_best_list(list, row, places, eligible, pins, score)
+    best_row_makes_best_list(list, lineup, places, eligible, pins, score)
   }
 
   list
@@ -93,7 +93,7 @@ internal fn next_list<Item: Key + Owned + Copy>(
 
 // Fills the gaps between the kept items with the best of the others, and lines up enough behind
 // them to replace them all.
-fn starting_row<Item: Key + Owned + Copy>(
+fn starting_lineup<Item: Key + Owned + Copy>(
   kept: [Item?],
   unpinned: Set<Item>,
   score: fn(Item) -> F64,
@@ -117,12 +117,12 @@ fn starting_row<Item: Key + Owned + Copy>(
   ranked = order.best(others, kept.size, score)
   gaps = kept.count(place => place is none)
   prove gaps == open_above(kept, kept.size)
-  var row = pinning.fill(kept, ranked)
-  row.extend(ranked[gaps..])
-  prove every item in ranked { row.has(item) }
-  proof the_rest_are_no_better(row, kept, unpinned, others, ranked, score)
-  proof gaps_get_the_best(row, kept, unpinned, others, ranked, score)
-  row
+  var lineup = pinning.fill(kept, ranked)
+  lineup.extend(ranked[gaps..])
+  prove every item in ranked { lineup.has(item) }
+  proof the_rest_are_no_better(lineup, kept, unpinned, others, ranked, score)
+  proof gaps_get_the_best(lineup, kept, unpinned, others, ranked, score)
+  lineup
 }
 
 // Returns, for each open place, the previous item that starts there, if any. Items keep their

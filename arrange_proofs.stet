@@ -51,19 +51,19 @@ proof fn limit_carries_to_list<Item: Key + Owned + Copy>(
   pins: [Pin<Item>],
   places: [Item?],
   start: [Item],
-  row: [Item],
+  lineup: [Item],
   max_steps: Int,
 ) {
   spec open = open_above(places, places.size)
 
   require previous.size <= list.size and list.size == places.size and rules.is_distinct(list)
-  require open <= row.size and row.size == start.size and max_steps >= 0
+  require open <= lineup.size and lineup.size == start.size and max_steps >= 0
   require every at, place in places {
     (place is not none) == any pin in pins { pin.position == at and eligible.has(pin.item) }
   }
 
   require every at, place in places {
-    if place is some(item) { list[at] == item } else { list[at] == row[open_above(places, at)] }
+    if place is some(item) { list[at] == item } else { list[at] == lineup[open_above(places, at)] }
   }
 
   require every at, item in previous {
@@ -76,10 +76,10 @@ proof fn limit_carries_to_list<Item: Key + Owned + Copy>(
     }
   }
 
-  require every item in start { row.has(item) and not places.has(item) }
-  require every at in 0..open { list.has(row[at]) }
-  require order.is_within(start, row, open, max_steps)
-  require order.differences(start, row, open) <= 2 * max_steps
+  require every item in start { lineup.has(item) and not places.has(item) }
+  require every at in 0..open { list.has(lineup[at]) }
+  require order.each_moved_at_most(start, lineup, open, max_steps)
+  require order.differences(start, lineup, open) <= 2 * max_steps
 
   claim rules.each_stays_near(previous, list, eligible, pins, max_steps)
   claim rules.displaced(previous, list, eligible, previous.size) <= 2 * max_steps
@@ -87,10 +87,10 @@ proof fn limit_carries_to_list<Item: Key + Owned + Copy>(
   open_places_are_unpinned(places, eligible, pins)
   prove every at in 0..=places.size {
     rules.displaced(previous, list, eligible, at)
-      <= order.differences(start, row, open_above(places, at))
+      <= order.differences(start, lineup, open_above(places, at))
   }
 
-  order.differences_add_up(start, row, open_above(places, previous.size), open)
+  order.differences_add_up(start, lineup, open_above(places, previous.size), open)
 }
 
 proof fn open_places_are_unpinned<Item: Key + Owned + Copy>(
@@ -290,23 +290,23 @@ proof fn the_worst_were_dropped<Item: Key + Owned + Copy>(
 
 // Each gap has the best item that isn't kept, and isn't in a higher gap.
 spec fn fills_with_the_best<Item: Key + Owned + Copy>(
-  row: [Item],
+  lineup: [Item],
   kept: [Item?],
   unpinned: Set<Item>,
   score: fn(Item) -> F64,
 ) -> Bool {
   opaque
-  kept.size <= row.size and every at, place in kept {
+  kept.size <= lineup.size and every at, place in kept {
     if place is none {
       every other in unpinned {
-        score(row[at]) >= score(other) or kept.has(other) or row[..at].has(other)
+        score(lineup[at]) >= score(other) or kept.has(other) or lineup[..at].has(other)
       }
     }
   }
 }
 
 proof fn gaps_get_the_best<Item: Key + Owned + Copy>(
-  row: [Item],
+  lineup: [Item],
   kept: [Item?],
   unpinned: Set<Item>,
   others: [Item],
@@ -315,19 +315,19 @@ proof fn gaps_get_the_best<Item: Key + Owned + Copy>(
 ) {
   require every item in unpinned { kept.has(item) or others.has(item) }
   require order.are_the_best(ranked, others, score)
-  require kept.size <= row.size and open_above(kept, kept.size) <= ranked.size
+  require kept.size <= lineup.size and open_above(kept, kept.size) <= ranked.size
   require every at, place in kept {
-    if place is none { ranked.get(open_above(kept, at)) == row[at] }
+    if place is none { ranked.get(open_above(kept, at)) == lineup[at] }
   }
 
-  claim fills_with_the_best(row, kept, unpinned, score)
+  claim fills_with_the_best(lineup, kept, unpinned, score)
 
   prove every at, place in kept {
     if place is none {
-      every item in ranked[..open_above(kept, at)] { row[..at].has(item) }
+      every item in ranked[..open_above(kept, at)] { lineup[..at].has(item) }
     }
   } by {
-    filled_from_the_top(kept, ranked, row, at)
+    filled_from_the_top(kept, ranked, lineup, at)
   }
 }
 
@@ -337,49 +337,55 @@ proof fn gaps_hold_the_newcomers<Item: Key + Owned + Copy>(
   pins: [Pin<Item>],
   unpinned: Set<Item>,
   kept: [Item?],
-  row: [Item],
+  lineup: [Item],
   score: fn(Item) -> F64,
 ) {
-  require fills_with_the_best(row, kept, unpinned, score)
+  require fills_with_the_best(lineup, kept, unpinned, score)
   require every item: Item {
     unpinned.has(item) == movement.is_unpinned(item, eligible, pins)
   }
 
   require every at, place in kept {
-    if place is some(item) { row[at] == item and previous.has(item) }
+    if place is some(item) { lineup[at] == item and previous.has(item) }
   }
 
-  claim movement.has_best_newcomers(row[..kept.size], previous, eligible, pins, score)
+  claim movement.has_best_newcomers(lineup[..kept.size], previous, eligible, pins, score)
 }
 
-proof fn filled_from_the_top<Item: Exact>(kept: [Item?], ranked: [Item], row: [Item], count: Int) {
-  require 0 <= count <= kept.size <= row.size and open_above(kept, kept.size) <= ranked.size
-  require every at, place in kept {
-    if place is none { ranked.get(open_above(kept, at)) == row[at] }
+proof fn filled_from_the_top<Item: Exact>(
+  places: [Item?],
+  items: [Item],
+  filled: [Item],
+  count: Int,
+) {
+  require 0 <= count <= places.size <= filled.size and open_above(places, places.size) <= items.size
+  require every at, place in places {
+    if place is none { items.get(open_above(places, at)) == filled[at] }
   }
 
-  claim every i in 0..min(open_above(kept, count), ranked.size) { row[..count].has(ranked[i]) }
+  claim every i in 0..min(open_above(places, count), items.size) { filled[..count].has(items[i]) }
 
-  if count > 0 { filled_from_the_top(kept, ranked, row, count - 1) }
+  if count > 0 { filled_from_the_top(places, items, filled, count - 1) }
 }
 
-// An item is only left out of the row if enough that are as good could fill all the places on show.
+// An item is only left out of the lineup if enough that are as good could fill all the places on
+// show.
 spec fn lines_up_enough<Item: Key + Owned + Copy>(
-  row: [Item],
+  lineup: [Item],
   shown: Int,
   unpinned: Set<Item>,
   score: fn(Item) -> F64,
 ) -> Bool {
   opaque
-  every item in unpinned { row.has(item) or as_good_as(row, item, score) >= shown }
+  every item in unpinned { lineup.has(item) or as_good_as(lineup, item, score) >= shown }
 }
 
-spec fn as_good_as<Item: Exact>(row: [Item], rival: Item, score: fn(Item) -> F64) -> Int {
-  row.count(item => score(item) >= score(rival))
+spec fn as_good_as<Item: Exact>(lineup: [Item], rival: Item, score: fn(Item) -> F64) -> Int {
+  lineup.count(item => score(item) >= score(rival))
 }
 
 proof fn the_rest_are_no_better<Item: Key + Owned + Copy>(
-  row: [Item],
+  lineup: [Item],
   kept: [Item?],
   unpinned: Set<Item>,
   others: [Item],
@@ -389,95 +395,96 @@ proof fn the_rest_are_no_better<Item: Key + Owned + Copy>(
   require every item in unpinned { kept.has(item) or others.has(item) }
   require order.are_the_best(ranked, others, score)
   require rules.is_distinct(ranked) and ranked.size == min(kept.size, others.size)
-  require every item in ranked { others.has(item) and row.has(item) }
+  require every item in ranked { others.has(item) and lineup.has(item) }
   require every place in kept {
-    if place is some(item) { row.has(item) }
+    if place is some(item) { lineup.has(item) }
   }
 
-  claim lines_up_enough(row, kept.size, unpinned, score)
+  claim lines_up_enough(lineup, kept.size, unpinned, score)
 
   // If an item wasn't ranked, there were more than enough others, and each that was is as good.
   prove every rival in unpinned {
-    if not row.has(rival) { as_good_as(row, rival, score) >= kept.size }
+    if not lineup.has(rival) { as_good_as(lineup, rival, score) >= kept.size }
   } by {
     // The rival is one more than those ranked, so the ranking didn't run short.
     prove others.has(rival) and not ranked.has(rival)
     pigeonhole(ranked + [rival], item => item, others)
-    count_as_good(ranked, row, rival, score)
+    count_as_good(ranked, lineup, rival, score)
   }
 }
 
 proof fn count_as_good<Item: Exact>(
   ranked: [Item],
-  row: [Item],
+  lineup: [Item],
   rival: Item,
   score: fn(Item) -> F64,
 ) {
   require rules.is_distinct(ranked)
-  require every item in ranked { row.has(item) and score(item) >= score(rival) }
-  claim as_good_as(row, rival, score) >= ranked.size
+  require every item in ranked { lineup.has(item) and score(item) >= score(rival) }
+  claim as_good_as(lineup, rival, score) >= ranked.size
 
-  pigeonhole(ranked, item => item, row.filter(item => score(item) >= score(rival)))
+  pigeonhole(ranked, item => item, lineup.filter(item => score(item) >= score(rival)))
 }
 
-// If nothing in the row could take a step, then nor could an item that was left out of it.
+// If nothing in the lineup could take a step, then nor could an item that was left out of it.
 proof fn settled_is_best<Item: Key + Owned + Copy>(
   start: [Item],
-  row: [Item],
+  lineup: [Item],
   shown: Int,
   unpinned: Set<Item>,
   eligible: [Item],
   pins: [Pin<Item>],
   score: fn(Item) -> F64,
 ) {
-  require 0 <= shown <= row.size and is_permutation(row, start)
-  require every item in row { not score(item).is_nan() }
-  require order.is_settled(row, shown, score) and lines_up_enough(start, shown, unpinned, score)
+  require 0 <= shown <= lineup.size and is_permutation(lineup, start)
+  require every item in lineup { not score(item).is_nan() }
+  require order.is_settled(lineup, shown, score) and lines_up_enough(start, shown, unpinned, score)
   require every item: Item {
     unpinned.has(item) == movement.is_unpinned(item, eligible, pins)
   }
 
-  claim movement.is_best(row[..shown], eligible, pins, score)
+  claim movement.is_best(lineup[..shown], eligible, pins, score)
 
   prove every rival in unpinned {
-    if not row.has(rival) {
-      every at in 0..shown { score(row[at]) >= score(rival) }
+    if not lineup.has(rival) {
+      every at in 0..shown { score(lineup[at]) >= score(rival) }
     }
   } by {
-    prove as_good_as(row, rival, score) == as_good_as(start, rival, score)
-    prove every at in 0..shown { score(row[at]) >= score(rival) } by {
-      none_as_good_below(row, shown, at, rival, score)
+    prove as_good_as(lineup, rival, score) == as_good_as(start, rival, score)
+    prove every at in 0..shown { score(lineup[at]) >= score(rival) } by {
+      none_as_good_below(lineup, shown, at, rival, score)
     }
   }
 }
 
 proof fn none_as_good_below<Item: Exact>(
-  row: [Item],
+  lineup: [Item],
   shown: Int,
   at: Int,
   rival: Item,
   score: fn(Item) -> F64,
 ) {
-  require 0 <= at < shown <= row.size and order.is_settled(row, shown, score)
-  claim score(row[at]) >= score(rival) or as_good_as(row, rival, score) <= at
+  require 0 <= at < shown <= lineup.size and order.is_settled(lineup, shown, score)
+  claim score(lineup[at]) >= score(rival) or as_good_as(lineup, rival, score) <= at
 
-  count_join(row[..at], row[at..], item => score(item) >= score(rival))
+  count_join(lineup[..at], lineup[at..], item => score(item) >= score(rival))
 }
 
 proof fn all_gaps_settle<Item: Key + Owned + Copy>(
-  row: [Item],
+  lineup: [Item],
   kept: [Item?],
   unpinned: Set<Item>,
   score: fn(Item) -> F64,
 ) {
-  require fills_with_the_best(row, kept, unpinned, score) and every place in kept { place is none }
-  require rules.is_distinct(row) and every item in row { unpinned.has(item) }
-  claim order.is_settled(row, kept.size, score)
+  require fills_with_the_best(lineup, kept, unpinned, score)
+    and every place in kept { place is none }
+  require rules.is_distinct(lineup) and every item in lineup { unpinned.has(item) }
+  claim order.is_settled(lineup, kept.size, score)
 }
 
 proof fn best_row_makes_best_list<Item: Key + Owned + Copy>(
   list: [Item],
-  row: [Item],
+  lineup: [Item],
   places: [Item?],
   eligible: [Item],
   pins: [Pin<Item>],
@@ -485,11 +492,11 @@ proof fn best_row_makes_best_list<Item: Key + Owned + Copy>(
 ) {
   spec open = open_above(places, places.size)
 
-  require list.size == places.size and open <= row.size
-  require movement.is_best(row[..open], eligible, pins, score)
+  require list.size == places.size and open <= lineup.size
+  require movement.is_best(lineup[..open], eligible, pins, score)
   require every at, place in places {
     if place is none {
-      row.get(open_above(places, at)) == list[at]
+      lineup.get(open_above(places, at)) == list[at]
     } else {
       not movement.is_unpinned(list[at], eligible, pins)
     }
@@ -505,6 +512,6 @@ proof fn best_row_makes_best_list<Item: Key + Owned + Copy>(
       }
     }
   } by {
-    filled_from_the_top(places, row, list, at)
+    filled_from_the_top(places, lineup, list, at)
   }
 }

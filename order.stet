@@ -1,4 +1,6 @@
 // Decides the order of a list, from a score for each item.
+//
+// A lineup is a row, as in movement.stet, followed by the items off the list that could come in.
 
 part order_proofs
 
@@ -27,66 +29,75 @@ internal fn best<Item: Key + Owned + Copy>(
 }
 
 // Takes up to `max_steps` steps toward the best order, each as `next_step` chooses. The first
-// `shown` items of the row are on show, and the rest are off the list. Proofs get back the part on
-// show after each step.
+// `shown` items of the lineup are the row on show. Proofs get back that row after each step.
 internal fn improve<Item: Key + Owned + Copy>(
-  edit row: List<Item>,
+  edit lineup: List<Item>,
   shown: Size,
   max_steps: Size,
   score: fn(Item) -> F64,
   is_overdue: fn(Item) -> Bool,
 ) -> ProofOnly<Path<Item>> {
-  require shown <= row.size
-  proved require every item in row { not score(item).is_nan() }
-  claim row.size == old row.size and is_permutation(row, old row)
-  claim if rules.is_distinct(old row) { rules.is_distinct(row) }
-  claim every item in row { (old row).has(item) }
-  claim if rules.is_distinct(old row) { is_within(old row, row, shown, max_steps) }
-  claim differences(old row, row, shown) <= 2 * max_steps
-  claim 1 <= result.rows.size <= max_steps + 1
-  claim result.rows[0] == (old row)[..shown] and result.rows[result.rows.size - 1] == row[..shown]
-  claim if rules.is_distinct(old row) { movement.is_stepwise(result, score) }
-  claim result.rows.size == max_steps + 1 or is_settled(row, shown, score)
-
-  claim if rules.is_distinct(old row) {
-    movement.passes_only_worse((old row)[..shown], row[..shown], score)
+  require shown <= lineup.size
+  proved require every item in lineup { not score(item).is_nan() }
+  claim lineup.size == old lineup.size and is_permutation(lineup, old lineup)
+  claim if rules.is_distinct(old lineup) { rules.is_distinct(lineup) }
+  claim every item in lineup { (old lineup).has(item) }
+  claim if rules.is_distinct(old lineup) {
+    each_moved_at_most(old lineup, lineup, shown, max_steps)
   }
 
-  claim if is_settled(old row, shown, score) { row == old row }
+  claim differences(old lineup, lineup, shown) <= 2 * max_steps
+  claim 1 <= result.rows.size <= max_steps + 1
+  claim result.rows[0] == (old lineup)[..shown]
+    and result.rows[result.rows.size - 1] == lineup[..shown]
+  claim if rules.is_distinct(old lineup) { movement.is_stepwise(result, score) }
+  claim result.rows.size == max_steps + 1 or is_settled(lineup, shown, score)
 
-  spec var path = Path<Item> { rows: [row[..shown]] }
+  claim if rules.is_distinct(old lineup) {
+    movement.passes_only_worse((old lineup)[..shown], lineup[..shown], score)
+  }
+
+  claim if is_settled(old lineup, shown, score) { lineup == old lineup }
+
+  spec var path = Path<Item> { rows: [lineup[..shown]] }
   for steps in 0..max_steps {
     // The path leads from the row that was given to the row as it is now, a step at a time.
     invariant path.rows.size == steps + 1
-      and path.rows[0] == (old row)[..shown]
-      and path.rows[steps] == row[..shown]
-      and (movement.is_stepwise(path, score) or not rules.is_distinct(old row))
+      and path.rows[0] == (old lineup)[..shown]
+      and path.rows[steps] == lineup[..shown]
+      and (movement.is_stepwise(path, score) or not rules.is_distinct(old lineup))
 
-    invariant if rules.is_distinct(old row) { is_within(old row, row, shown, steps) }
-    invariant if rules.is_distinct(old row) { only_better_passed(old row, row, score) }
-    invariant if is_settled(old row, shown, score) { row == old row }
+    invariant if rules.is_distinct(old lineup) {
+      each_moved_at_most(old lineup, lineup, shown, steps)
+    }
 
-    scores = row.map(item => score(item))
-    Step { upper, lower, .. } = next_step(scores, shown, at => is_overdue(row[at])) else {
-      proof neighbors_settle_all(row, shown, score)
+    invariant if rules.is_distinct(old lineup) { only_better_passed(old lineup, lineup, score) }
+    invariant if is_settled(old lineup, shown, score) { lineup == old lineup }
+
+    scores = lineup.map(item => score(item))
+    Step { upper, lower, .. } = next_step(scores, shown, at => is_overdue(lineup[at])) else {
+      proof neighbors_settle_all(lineup, shown, score)
       break
     }
 
-    spec before = row
+    spec before = lineup
 
     // An item that leaves goes just below the list, so that it comes back before any that it ties
     // with.
-    row[upper..=lower].rotate_right(1)
+    lineup[upper..=lower].rotate_right(1)
 
-    proof a_swap_changes_two(old row, before, row, upper, lower, shown)
-    prove if rules.is_distinct(old row) {
-      movement.is_step_at(before[..shown], row[..shown], upper, score)
+    proof a_step_changes_at_most_two_places(old lineup, before, lineup, upper, lower, shown)
+    prove if rules.is_distinct(old lineup) {
+      movement.is_step_at(before[..shown], lineup[..shown], upper, score)
     }
 
-    spec path = Path<Item> { rows: path.rows + [row[..shown]] }
+    spec path = Path<Item> { rows: path.rows + [lineup[..shown]] }
   }
 
-  proof if rules.is_distinct(old row) { passing_carries_to_shown(old row, row, shown, score) }
+  proof if rules.is_distinct(old lineup) {
+    passing_carries_to_shown(old lineup, lineup, shown, score)
+  }
+
   proof_only(path)
 }
 
@@ -189,15 +200,20 @@ pub spec fn are_the_best<Item: Exact>(
 }
 
 // No item scores higher than one that's on show above it.
-pub spec fn is_settled<Item: Exact>(row: [Item], shown: Int, score: fn(Item) -> F64) -> Bool {
+pub spec fn is_settled<Item: Exact>(lineup: [Item], shown: Int, score: fn(Item) -> F64) -> Bool {
   opaque
-  every lower in 0..row.size {
-    every upper in 0..min(lower, shown) { score(row[upper]) >= score(row[lower]) }
+  every lower in 0..lineup.size {
+    every upper in 0..min(lower, shown) { score(lineup[upper]) >= score(lineup[lower]) }
   }
 }
 
 // No item has moved by more than `limit` places. Being off the list counts as just below it.
-pub spec fn is_within<Item: Exact>(before: [Item], after: [Item], shown: Int, limit: Int) -> Bool {
+pub spec fn each_moved_at_most<Item: Exact>(
+  before: [Item],
+  after: [Item],
+  shown: Int,
+  limit: Int,
+) -> Bool {
   every from in 0..before.size {
     every to in 0..after.size {
       if before[from] == after[to] { -limit <= min(to, shown) - min(from, shown) <= limit }

@@ -17,45 +17,46 @@ proof fn the_first_are_the_best<Item: Exact>(
   claim are_the_best(ranked[..count], items, score)
 }
 
-proof fn neighbors_settle_all<Item: Exact>(row: [Item], shown: Int, score: fn(Item) -> F64) {
-  require shown <= row.size
-  require shown <= 0
-    or every lower in 1..row.size { score(row[min(lower, shown) - 1]) >= score(row[lower]) }
+proof fn neighbors_settle_all<Item: Exact>(lineup: [Item], shown: Int, score: fn(Item) -> F64) {
+  require shown <= lineup.size
+  require shown <= 0 or every lower in 1..lineup.size {
+    score(lineup[min(lower, shown) - 1]) >= score(lineup[lower])
+  }
 
-  claim is_settled(row, shown, score)
+  claim is_settled(lineup, shown, score)
 
-  if shown > 0 and row.size > 1 {
-    neighbors_settle_all(row[..row.size - 1], min(shown, row.size - 1), score)
+  if shown > 0 and lineup.size > 1 {
+    neighbors_settle_all(lineup[..lineup.size - 1], min(shown, lineup.size - 1), score)
   }
 }
 
 // Of any two items that have changed order, the one that's now ahead scores higher.
 spec fn only_better_passed<Item: Exact>(
   start: [Item],
-  row: [Item],
+  lineup: [Item],
   score: fn(Item) -> F64,
 ) -> Bool {
-  every lower in 0..row.size {
+  every lower in 0..lineup.size {
     every upper in 0..lower {
-      score(row[upper]) > score(row[lower]) or is_ahead(start, row[upper], row[lower])
+      score(lineup[upper]) > score(lineup[lower]) or is_ahead(start, lineup[upper], lineup[lower])
     }
   }
 }
 
-spec fn is_ahead<Item: Exact>(row: [Item], item: Item, other: Item) -> Bool {
-  (row.find(item) else row.size) < (row.find(other) else row.size)
+spec fn is_ahead<Item: Exact>(lineup: [Item], item: Item, other: Item) -> Bool {
+  (lineup.find(item) else lineup.size) < (lineup.find(other) else lineup.size)
 }
 
 proof fn passing_carries_to_shown<Item: Exact>(
   start: [Item],
-  row: [Item],
+  lineup: [Item],
   shown: Int,
   score: fn(Item) -> F64,
 ) {
-  require 0 <= shown <= row.size and row.size == start.size
-  require every item in start { row.has(item) }
-  require only_better_passed(start, row, score)
-  claim movement.passes_only_worse(start[..shown], row[..shown], score)
+  require 0 <= shown <= lineup.size and lineup.size == start.size
+  require every item in start { lineup.has(item) }
+  require only_better_passed(start, lineup, score)
+  claim movement.passes_only_worse(start[..shown], lineup[..shown], score)
 }
 
 proof fn higher_gains_more(higher: F64, lower: F64, base: F64, gain: F64) {
@@ -64,7 +65,7 @@ proof fn higher_gains_more(higher: F64, lower: F64, base: F64, gain: F64) {
   }
 }
 
-proof fn a_swap_changes_two<Item: Exact>(
+proof fn a_step_changes_at_most_two_places<Item: Exact>(
   start: [Item],
   before: [Item],
   after: [Item],
