@@ -64,7 +64,7 @@ internal fn next_list<Item: Key + Owned + Copy>(
   }
 
   proof kept_items_are_forced(previous, eligible, pins, places, unpinned, kept, start[..kept.size])
-  proof the_worst_were_dropped(
+  proof row_drops_the_worst(
     previous,
     eligible,
     pins,
@@ -142,7 +142,7 @@ fn carry_over<Item: Key + Owned + Copy>(
   }
 
   claim is_carried_over(result, previous, unpinned, places)
-  claim holds_the_better(result, previous, unpinned, places, score)
+  claim drops_the_worst_by_item(result, previous, unpinned, places, score)
 
   claim if has_room(previous, unpinned, places) {
     every at, item in previous {
@@ -223,7 +223,7 @@ fn staying_positions<Item: Key + Owned + Copy>(
     every i, at in result { result.size - i <= open - open_above(places, at) }
   }
 
-  claim keeps_the_better(result, previous, unpinned, places, score)
+  claim drops_the_worst_by_position(result, previous, unpinned, places, score)
 
   var staying = List<Int>()
   for position, item in previous {

@@ -205,9 +205,14 @@ proof fn kept_items_are_forced<Item: Key + Owned + Copy>(
   }
 }
 
-// What `movement.drops_the_worst` says of an item that left and one that stayed, by their
-// positions.
-spec fn rightly_outlasts<Item: Key + Owned + Copy>(
+// `movement.drops_the_worst` is the rule for who leaves when pins leave no room. It reaches the row
+// through three restatements, each in the terms that one function has:
+// - `crowding.drops_the_worst_by_score`, for `make_room`, which knows scores but no items.
+// - `drops_the_worst_by_position`, for `staying_positions`, which returns the positions that stay.
+// - `drops_the_worst_by_item`, for `carry_over`, which returns the items that stay.
+//
+// The last two share this, the rule for one item that stayed `at` and one that left `from`.
+spec fn drops_the_worst_of_two<Item: Key + Owned + Copy>(
   at: Int,
   from: Int,
   previous: [Item],
@@ -226,7 +231,7 @@ spec fn rightly_outlasts<Item: Key + Owned + Copy>(
       }))
 }
 
-spec fn keeps_the_better<Item: Key + Owned + Copy>(
+spec fn drops_the_worst_by_position<Item: Key + Owned + Copy>(
   staying: [Int],
   previous: [Item],
   unpinned: Set<Item>,
@@ -238,12 +243,12 @@ spec fn keeps_the_better<Item: Key + Owned + Copy>(
     every at in staying {
       staying.has(from)
         or not unpinned.has(gone)
-        or rightly_outlasts(at, from, previous, unpinned, places, score)
+        or drops_the_worst_of_two(at, from, previous, unpinned, places, score)
     }
   }
 }
 
-spec fn holds_the_better<Item: Key + Owned + Copy>(
+spec fn drops_the_worst_by_item<Item: Key + Owned + Copy>(
   kept: [Item?],
   previous: [Item],
   unpinned: Set<Item>,
@@ -254,13 +259,13 @@ spec fn holds_the_better<Item: Key + Owned + Copy>(
   every from, gone in previous {
     every at, item in previous {
       if unpinned.has(gone) and not kept.has(gone) and kept.has(item) {
-        rightly_outlasts(at, from, previous, unpinned, places, score)
+        drops_the_worst_of_two(at, from, previous, unpinned, places, score)
       }
     }
   }
 }
 
-proof fn the_worst_were_dropped<Item: Key + Owned + Copy>(
+proof fn row_drops_the_worst<Item: Key + Owned + Copy>(
   previous: [Item],
   eligible: [Item],
   pins: [Pin<Item>],
@@ -270,7 +275,7 @@ proof fn the_worst_were_dropped<Item: Key + Owned + Copy>(
   row: [Item],
   score: fn(Item) -> F64,
 ) {
-  require row.size == kept.size and holds_the_better(kept, previous, unpinned, places, score)
+  require row.size == kept.size and drops_the_worst_by_item(kept, previous, unpinned, places, score)
   require is_carried_over(kept, previous, unpinned, places)
   require every item: Item {
     unpinned.has(item) == movement.is_unpinned(item, eligible, pins)

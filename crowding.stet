@@ -7,11 +7,11 @@ internal fn make_room(edit staying: List<Int>, room: Size, is_taken: [Bool], sco
   proved require every at in staying { 0 <= at < scores.size and not scores[at].is_nan() }
   claim staying.size == min(room, old staying.size) and is_rising(staying)
   claim every at in staying { (old staying).has(at) }
-  claim is_fair(old staying, staying, is_taken, scores)
+  claim drops_the_worst_by_score(old staying, staying, is_taken, scores)
 
   while staying.size > room {
     invariant is_rising(staying) and every at in staying { (old staying).has(at) }
-    invariant is_fair(old staying, staying, is_taken, scores)
+    invariant drops_the_worst_by_score(old staying, staying, is_taken, scores)
 
     _ = staying.remove(next_to_leave(staying, is_taken, scores))
   }
@@ -50,8 +50,13 @@ pub spec fn is_rising(positions: [Int]) -> Bool {
   }
 }
 
-// What `movement.drops_the_worst` says, of positions.
-pub spec fn is_fair(all: [Int], staying: [Int], is_taken: [Bool], scores: [F64]) -> Bool {
+// What `movement.drops_the_worst` says, given only each position's score and whether a pin took it.
+pub spec fn drops_the_worst_by_score(
+  all: [Int],
+  staying: [Int],
+  is_taken: [Bool],
+  scores: [F64],
+) -> Bool {
   (every at in all + staying { 0 <= at < scores.size }) and every gone in all {
     every at in staying {
       staying.has(gone)
