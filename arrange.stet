@@ -36,6 +36,8 @@ internal fn next_list<Item: Key + Owned + Copy>(
   candidates = Set.of(eligible)
   places = pinning.reserve(pins, candidates, size)
   unpinned = candidates.filter(item => not places.has(item))
+  prove places_agree_with_pins(places, eligible, pins)
+  prove unpinned_agrees_with_pins(unpinned, eligible, pins)
   proof pinning.enough_are_left(candidates, places, unpinned)
 
   // From here until the pins are put back, only the open places count.
@@ -59,10 +61,6 @@ internal fn next_list<Item: Key + Owned + Copy>(
     limit_carries_to_list(previous, list, eligible, pins, places, start, lineup, max_steps)
   }
 
-  prove every item: Item {
-    unpinned.has(item) == movement.is_unpinned(item, eligible, pins)
-  }
-
   proof kept_items_are_forced(previous, eligible, pins, places, unpinned, kept, start[..kept.size])
   proof row_drops_the_worst(
     previous,
@@ -81,7 +79,10 @@ internal fn next_list<Item: Key + Owned + Copy>(
     settled_is_best(start, lineup, kept.size, unpinned, eligible, pins, score)
   }
 
-  prove movement.is_row_of(lineup[..kept.size], list, eligible, pins)
+  prove movement.is_row_of(lineup[..kept.size], list, eligible, pins) by {
+    open_places_are_unpinned(places, eligible, pins)
+  }
+
   prove movement.leads_to(path, previous, list, eligible, pins, max_steps, score)
   prove if previous.is_empty() { movement.is_best(list, eligible, pins, score) } by {
     all_gaps_settle(start, kept, unpinned, score)

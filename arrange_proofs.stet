@@ -2,6 +2,35 @@
 
 part of arrange
 
+// A place holds an item just if that item is eligible, and is pinned there.
+spec fn places_agree_with_pins<Item: Key + Owned + Copy>(
+  places: [Item?],
+  eligible: [Item],
+  pins: [Pin<Item>],
+) -> Bool {
+  (every pin in pins {
+    if eligible.has(pin.item) {
+      0 <= pin.position < places.size and places[pin.position] == pin.item
+    }
+  })
+    and every at, place in places {
+      if place is some(item) {
+        eligible.has(item) and any pin in pins { pin.position == at and pin.item == item }
+      }
+    }
+}
+
+// The set holds just the eligible items that have no pin.
+spec fn unpinned_agrees_with_pins<Item: Key + Owned + Copy>(
+  unpinned: Set<Item>,
+  eligible: [Item],
+  pins: [Pin<Item>],
+) -> Bool {
+  every item: Item {
+    unpinned.has(item) == movement.is_unpinned(item, eligible, pins)
+  }
+}
+
 // Each item that's to stay was at a position that's still open.
 spec fn has_room<Item: Key + Owned + Copy>(
   previous: [Item],
@@ -27,16 +56,8 @@ proof fn old_pins_leave_room<Item: Key + Owned + Copy>(
     if eligible.has(pin.item) { previous.get(pin.position) == pin.item }
   }
 
-  require every at, place in places {
-    if place is some(item) {
-      eligible.has(item) and any pin in pins { pin.position == at and pin.item == item }
-    }
-  }
-
-  require every item: Item {
-    unpinned.has(item) == (eligible.has(item) and not places.has(item))
-  }
-
+  require places_agree_with_pins(places, eligible, pins)
+  require unpinned_agrees_with_pins(unpinned, eligible, pins)
   claim has_room(previous, unpinned, places)
   claim every at, item in previous {
     places[at] == item or (places[at] is none and unpinned.has(item) == eligible.has(item))
@@ -58,10 +79,7 @@ proof fn limit_carries_to_list<Item: Key + Owned + Copy>(
 
   require previous.size <= list.size and list.size == places.size and rules.is_distinct(list)
   require open <= lineup.size and lineup.size == start.size and max_steps >= 0
-  require every at, place in places {
-    (place is not none) == any pin in pins { pin.position == at and eligible.has(pin.item) }
-  }
-
+  require places_agree_with_pins(places, eligible, pins)
   require every at, place in places {
     if place is some(item) { list[at] == item } else { list[at] == lineup[open_above(places, at)] }
   }
@@ -98,10 +116,7 @@ proof fn open_places_are_unpinned<Item: Key + Owned + Copy>(
   eligible: [Item],
   pins: [Pin<Item>],
 ) {
-  require every at, place in places {
-    (place is not none) == any pin in pins { pin.position == at and eligible.has(pin.item) }
-  }
-
+  require places_agree_with_pins(places, eligible, pins)
   claim every at in 0..=places.size {
     rules.unpinned_above(at, eligible, pins) == open_above(places, at)
   }
@@ -165,21 +180,16 @@ proof fn kept_items_are_forced<Item: Key + Owned + Copy>(
 ) {
   require row.size == kept.size and kept.size == open_above(places, places.size)
   require rules.is_distinct(row) and is_carried_over(kept, previous, unpinned, places)
-  require every item: Item {
-    unpinned.has(item) == movement.is_unpinned(item, eligible, pins)
-  }
-
+  require unpinned_agrees_with_pins(unpinned, eligible, pins)
   require every item in row { unpinned.has(item) }
-  require every at in 0..=places.size {
-    rules.unpinned_above(at, eligible, pins) == open_above(places, at)
-  }
-
+  require places_agree_with_pins(places, eligible, pins)
   require every at, place in kept {
     if place is some(item) { row[at] == item and previous.has(item) }
   }
 
   claim movement.is_forced(row, previous, eligible, pins)
 
+  open_places_are_unpinned(places, eligible, pins)
   prove every from in places.size..previous.size {
     open_above(places, from) == row.size and rules.unpinned_above(from, eligible, pins) >= row.size
   }
@@ -277,15 +287,8 @@ proof fn row_drops_the_worst<Item: Key + Owned + Copy>(
 ) {
   require row.size == kept.size and drops_the_worst_by_item(kept, previous, unpinned, places, score)
   require is_carried_over(kept, previous, unpinned, places)
-  require every item: Item {
-    unpinned.has(item) == movement.is_unpinned(item, eligible, pins)
-  }
-
-  require every at, place in places {
-    (place is not none) == any pin in pins { pin.position == at and eligible.has(pin.item) }
-  }
-
-  require every pin in pins { pin.position < places.size or not eligible.has(pin.item) }
+  require unpinned_agrees_with_pins(unpinned, eligible, pins)
+  require places_agree_with_pins(places, eligible, pins)
   require every at, place in kept {
     if place is some(item) { row[at] == item }
   }
@@ -346,10 +349,7 @@ proof fn gaps_hold_the_newcomers<Item: Key + Owned + Copy>(
   score: fn(Item) -> F64,
 ) {
   require fills_with_the_best(lineup, kept, unpinned, score)
-  require every item: Item {
-    unpinned.has(item) == movement.is_unpinned(item, eligible, pins)
-  }
-
+  require unpinned_agrees_with_pins(unpinned, eligible, pins)
   require every at, place in kept {
     if place is some(item) { lineup[at] == item and previous.has(item) }
   }
@@ -444,10 +444,7 @@ proof fn settled_is_best<Item: Key + Owned + Copy>(
   require 0 <= shown <= lineup.size and is_permutation(lineup, start)
   require every item in lineup { not score(item).is_nan() }
   require order.is_settled(lineup, shown, score) and lines_up_enough(start, shown, unpinned, score)
-  require every item: Item {
-    unpinned.has(item) == movement.is_unpinned(item, eligible, pins)
-  }
-
+  require unpinned_agrees_with_pins(unpinned, eligible, pins)
   claim movement.is_best(lineup[..shown], eligible, pins, score)
 
   prove every rival in unpinned {
