@@ -24,7 +24,7 @@ internal fn next_list<Item: Key + Owned + Copy>(
   claim fails == not rules.can_honor(pins, eligible, size)
   claim if succeeds { rules.is_sound(result, eligible, pins, size) }
   claim if succeeds {
-    rules.is_familiar(previous, result, eligible, pins, max_steps)
+    rules.stays_near_unless_forced(previous, result, eligible, pins, max_steps)
   }
 
   claim if succeeds {
@@ -55,7 +55,7 @@ internal fn next_list<Item: Key + Owned + Copy>(
 
   // If nothing forced a move, each item started where it was, so only the steps have moved it.
   prove if rules.is_unforced(previous, list, eligible, pins) {
-    rules.is_familiar(previous, list, eligible, pins, max_steps)
+    rules.stays_near_unless_forced(previous, list, eligible, pins, max_steps)
   } by {
     old_pins_leave_room(previous, eligible, pins, places, unpinned)
     limit_carries_to_list(previous, list, eligible, pins, places, start, lineup, max_steps)

@@ -1,4 +1,4 @@
-// Why a list stays familiar. None of this is compiled.
+// Why `next_list` keeps the rules of movement. None of this is compiled.
 
 part of arrange
 

@@ -184,9 +184,11 @@ pub spec fn passes_only_worse<Item: Exact>(
   score: fn(Item) -> F64,
 ) -> Bool {
   opaque
-  every from, passed in first {
+  every from, overtaken in first {
     every to, item in last {
-      if not first[..=from].has(item) and not last[..to].has(passed) { score(item) > score(passed) }
+      if not first[..=from].has(item) and not last[..to].has(overtaken) {
+        score(item) > score(overtaken)
+      }
     }
   }
 }

@@ -5,9 +5,14 @@ import json
 import ./shortlist { Learner, Showing }
 
 // Only an item's tally and the number of reports decide its estimate, along with the memory and the
-// item's wait if there's a memory. A report treats those alike for all the items that it doesn't
-// reach. So one that sits below the choice fares just as it would have if it hadn't been shown.
-pub proof fn being_shown_costs_nothing(one: Learner<Text>, other: Learner<Text>, a: Text, b: Text) {
+// item's wait if there's a memory. What a report does to those is claimed by `record` and
+// `record_seen`.
+pub proof fn equal_inputs_give_equal_estimates(
+  one: Learner<Text>,
+  other: Learner<Text>,
+  a: Text,
+  b: Text,
+) {
   require one.reports == other.reports and one.tally(a) == other.tally(b)
   require one.memory == other.memory and (one.memory is none or one.wait(a) == other.wait(b))
   claim one.optimistic_appeal(a) == other.optimistic_appeal(b)

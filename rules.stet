@@ -99,8 +99,9 @@ pub spec fn displaced<Item: Exact>(
   displaced(before, after, eligible, count - 1) + Int(has_moved)
 }
 
-// The whole of the limit on movement.
-pub spec fn is_familiar<Item: Key + Owned + Copy>(
+// What the limit on steps means for each item, if nothing forces a move. It says nothing if the
+// list gets shorter or a pin is new. The whole limit is `movement.follows`.
+pub spec fn stays_near_unless_forced<Item: Key + Owned + Copy>(
   before: [Item],
   after: [Item],
   eligible: [Item],

@@ -95,7 +95,7 @@ pub fn Learner.show(edit self, eligible: [Item], pins: [Pin<Item>] = []) -> Show
   claim fails == not rules.can_honor(pins, eligible, @size)
   claim if succeeds { rules.is_sound(result.items, eligible, pins, @size) }
   claim if succeeds {
-    rules.is_familiar(old @last_shown.items, result.items, eligible, pins, @max_steps)
+    rules.stays_near_unless_forced(old @last_shown.items, result.items, eligible, pins, @max_steps)
   }
 
   claim if succeeds {
@@ -129,7 +129,7 @@ pub fn Learner.show_after(
   claim fails == not rules.can_honor(pins, eligible, @size)
   claim if succeeds { rules.is_sound(result.items, eligible, pins, @size) }
   claim if succeeds and previous is some(seen) {
-    rules.is_familiar(seen.items, result.items, eligible, pins, @max_steps)
+    rules.stays_near_unless_forced(seen.items, result.items, eligible, pins, @max_steps)
   }
 
   claim if succeeds {

@@ -66,8 +66,11 @@ pub spec fn Tally.is_within(self, other: Tally) -> Bool {
 // the top of its Wilson score interval, from 0 to 1, and it's 1 for an item that nobody has
 // reached.
 //
-// The interval widens slowly with `reports`, the number of showings that have been reported on, so
-// an item that had an unlucky start gets another try.
+// The interval widens with `reports`, the number of showings that have been reported on, but so
+// slowly that an item that had an unlucky start may never get another try.
+//
+// A learner ranks by this only while it has no memory. With one, it widens the interval further as
+// an item waits, so ask `Learner.optimistic_appeal` for the number that it ranks by.
 pub fn Tally.optimistic_appeal(self, reports: Size) -> F64 {
   claim result <= 1.0
   claim if @passed_over == 0 { result == 1.0 }
@@ -85,10 +88,10 @@ internal fn Tally.widened_appeal(self, reports: Size, widening: F64) -> F64 {
   // Wilson's equation is solved for the square root of the odds against being chosen. In this form,
   // a pick or a report moves each term only one way, so rounding can't turn a gain into a loss.
   chosen = F64(@chosen)
-  passed = F64(@passed_over)
+  passes = F64(@passed_over)
   z_squared = F64(reports + 2).ln() * widening
-  doubt = z_squared * (chosen + passed)
-  root = 2.0 * passed / (doubt.sqrt() + (doubt + 4.0 * chosen * passed).sqrt())
+  doubt = z_squared * (chosen + passes)
+  root = 2.0 * passes / (doubt.sqrt() + (doubt + 4.0 * chosen * passes).sqrt())
   estimate = 1.0 / (1.0 + root * root)
   if estimate < 1.0 { estimate } else { 1.0 }  // This is for the prover, which can't follow `ln`.
 }
