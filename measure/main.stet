@@ -1,21 +1,20 @@
 // Prints the README's table, of how a memory and fading help a learner to follow a change of
 // tastes.
-import random
 import shortlist { Learner }
+import ./visitors { Visitors, common_appeals }
 
 const runs = 200
 const visits_before = 10_000
 const visits_after = 20_000
 
-// Each item is an index into a list of true chances, which rise evenly from 2% to 40%.
-const items = List.filled_by(20, item => item)
-const first_tastes = items.map(item => 0.02 * F64(item + 1))
+// These are items, by their appeal at the start.
 const worst = 0
 const best = 19
+const best_four = [16, 17, 18, 19]
 
 data Policy { memory: Int? = none, fade_every: Int? = none }
 
-type Panel { learner: Learner<Int>, fade_every: Int?, tastes: List<F64>, rng: random.Rng }
+type Panel { learner: Learner<Int>, fade_every: Int?, visitors: Visitors }
 
 // The times are in visits, from when the best and worst items swap their appeal. The shares are of
 // the last half of the visits before that.
@@ -25,10 +24,7 @@ data Outcome { time_to_drop: Int, time_to_find: Int, share_picked: F64, share_ch
 fn Panel.serve(edit self, visits: Int) -> List<List<Int>> {
   var lists = List<List<Int>>()
   for _ in 0..visits {
-    showing = @learner.show(items)
-    chosen = showing.items.find_where(item => @rng.chance(@tastes[item]))
-    @learner.record(showing, chosen)
-    lists.push(showing.items)
+    lists.push(@visitors.visit(edit @learner).list)
 
     // Tastes change midway between two fades.
     if @fade_every is some(period) and @learner.reports % period == period / 2 { @learner.fade() }
@@ -37,17 +33,22 @@ fn Panel.serve(edit self, visits: Int) -> List<List<Int>> {
   lists
 }
 
+fn Panel.swap_best_and_worst(edit self) {
+  @visitors.change_appeal(worst, common_appeals[best])
+  @visitors.change_appeal(best, common_appeals[worst])
+}
+
 fn Policy.panel(self, seed: Int) -> Panel {
   var learner = Learner<Int>.new(size: 4)
   learner.set_memory(@memory)
-  Panel { learner, fade_every: @fade_every, tastes: first_tastes, rng: random.new(seed) }
+  Panel { learner, fade_every: @fade_every, visitors: Visitors.new(common_appeals, seed) }
 }
 
 fn Policy.run(self, seed: Int) -> Outcome {
   var panel = @panel(seed)
   _ = panel.serve(visits_before / 2)
   steady = panel.serve(visits_before / 2)
-  panel.tastes.swap(worst, best)
+  panel.swap_best_and_worst()
   after = panel.serve(visits_after)
 
   Outcome {
@@ -77,7 +78,7 @@ fn share_changed(lists: [List<Int>]) -> F64 {
 
 fn chance_of_a_pick(list: [Int]) -> F64 {
   var missed = 1.0
-  for item in list { missed *= 1.0 - first_tastes[item] }
+  for item in list { missed *= 1.0 - common_appeals[item] }
   1.0 - missed
 }
 
@@ -127,6 +128,6 @@ fn main() {
   ]
 
   for policy in policies { Console.print(policy.row()) }
-  Console.print("The best list: {(100.0 * chance_of_a_pick(items.last_items(4))).to_fixed(1)}%")
+  Console.print("The best list: {(100.0 * chance_of_a_pick(best_four)).to_fixed(1)}%")
   Console.print("Lists that change after one fade, in %: {changes_after_a_fade()}")
 }

@@ -4,7 +4,7 @@ fn longest_stale(policy: Policy) -> Int {
   for seed in 0..3 {
     var panel = policy.panel(seed)
     _ = panel.serve(visits_before)
-    panel.tastes.swap(worst, best)
+    panel.swap_best_and_worst()
     longest = max(longest, panel.serve(1000).count(list => list[0] == best))
   }
 

@@ -1,46 +1,36 @@
 // Prints the README's table, of how a memory does when picks are rare.
-import random
 import shortlist { Learner }
+import ./visitors { Visit, Visitors, rare_appeals }
 
 const runs = 20
 
-// Returns the percentage of visits that `counts` is true of, given the list and the choice. Each
-// item is an index into `appeals`.
-fn serve(
+// Makes this many visits, and returns the percentage that `counts` is true of.
+fn percentage(
+  edit visitors: Visitors,
   edit learner: Learner<Int>,
-  appeals: [F64],
   visits: Int,
-  edit rng: random.Rng,
-  counts: fn([Int], Int?) -> Bool,
+  counts: fn(Visit) -> Bool,
 ) -> F64 {
-  items = List.filled_by(appeals.size, item => item)
   var total = 0
-  for _ in 0..visits {
-    showing = learner.show(items)
-    chosen = showing.items.find_where(item => rng.chance(appeals[item]))
-    learner.record(showing, chosen)
-    total += Int(counts(showing.items, chosen))
-  }
-
+  for _ in 0..visits { total += Int(counts(visitors.visit(edit learner))) }
   100.0 * F64(total) / F64(visits)
 }
 
-// Twenty items have steady appeals of 0.1% to 2%.
 fn late_picks(memory: Int?, seed: Int) -> F64 {
-  var learner = Learner<Int>.new(size: 4), rng = random.new(seed)
+  var learner = Learner<Int>.new(size: 4), visitors = Visitors.new(rare_appeals, seed)
   learner.set_memory(memory)
-  appeals = List.filled_by(20, item => 0.001 * F64(item + 1))
-  _ = serve(edit learner, appeals, 50_000, edit rng, (_, _) => false)
-  serve(edit learner, appeals, 50_000, edit rng, (_, chosen) => chosen is not none)
+  visitors.teach(edit learner, 50_000)
+  percentage(edit visitors, edit learner, 50_000, visit => visit.chosen is not none)
 }
 
 // Item 0 is a favorite for a while, and then nobody wants it. Item 1 is rarely picked.
 fn stale_on_top(memory: Int?, seed: Int) -> F64 {
-  var learner = Learner<Int>.new(size: 2), rng = random.new(seed)
+  var learner = Learner<Int>.new(size: 2), visitors = Visitors.new([0.4, 0.002], seed)
   learner.set_memory(memory)
-  _ = serve(edit learner, [0.4, 0.002], 1000, edit rng, (_, _) => false)
-  _ = serve(edit learner, [0.0, 0.002], 400_000, edit rng, (_, _) => false)
-  serve(edit learner, [0.0, 0.002], 100_000, edit rng, (list, _) => list[0] == 0)
+  visitors.teach(edit learner, 1000)
+  visitors.change_appeal(0, 0.0)
+  visitors.teach(edit learner, 400_000)
+  percentage(edit visitors, edit learner, 100_000, visit => visit.list[0] == 0)
 }
 
 fn mean<E>(run: fn(Int) -> F64 fails E) -> F64 {

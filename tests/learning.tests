@@ -1,15 +1,9 @@
 // Checks that the learner finds good lists for simulated people who read from the top.
-import random
 import shortlist { Learner, Pin }
+import ../measure/visitors { Visitors, common_appeals }
 
-// Each item is an index into this list of true chances. The best come last, where ties don't help.
+// The best items come last, where ties don't help.
 const appeals: List<F64> = [0.05, 0.02, 0.08, 0.05, 0.1, 0.03, 0.06, 0.04, 0.05, 0.25, 0.4, 0.6]
-
-fn choose(list: [Int], edit rng: random.Rng) -> Int? {
-  list.find_where(item => rng.chance(appeals[item]))
-}
-
-fn all_items() -> List<Int> { List.filled_by(appeals.size, item => item) }
 
 // Returns the last 1,000 of 5,000 lists. Each is reported `delay` showings after it's shown.
 fn late_lists(
@@ -18,10 +12,10 @@ fn late_lists(
   delay: Int,
   seed: Int,
 ) -> List<List<Int>> {
-  var rng = random.new(seed), showings = List<shortlist.Showing<Int>>()
+  var visitors = Visitors.new(appeals, seed), showings = List<shortlist.Showing<Int>>()
   for round in 0..5000 {
-    showings.push(learner.show(all_items(), pins))
-    if showings.get(round - delay) is some(due) { learner.record(due, choose(due.items, edit rng)) }
+    showings.push(learner.show(visitors.items, pins))
+    if showings.get(round - delay) is some(due) { learner.record(due, visitors.choose(due.items)) }
   }
 
   showings[4000..].map(showing => showing.items)
@@ -57,13 +51,12 @@ test "the best item recovers from an unlucky start" {
 // Returns how many of the 1,000 lists after the first 5,000 differ from the one before. The items'
 // chances run from 2% to 40%, and half of the people give up after each item.
 fn late_changes(says_how_far: Bool, seed: Int) -> Int {
-  items = List.filled_by(20, item => item)
-  var learner = Learner<Int>.new(6), rng = random.new(seed), previous = List<Int>(), changes = 0
+  var learner = Learner<Int>.new(6), visitors = Visitors.new(common_appeals, seed)
+  var previous = List<Int>(), changes = 0
   for visit in 0..6000 {
-    showing = learner.show(items)
-    var seen = 1
-    while seen < showing.items.size and rng.chance(0.5) { seen += 1 }
-    chosen = showing.items[..seen].find_where(item => rng.chance(0.02 * F64(item + 1)))
+    showing = learner.show(visitors.items)
+    seen = visitors.attention_span(showing.items)
+    chosen = visitors.choose(showing.items[..seen])
     if says_how_far {
       learner.record_seen(showing, chosen, seen)
     } else {

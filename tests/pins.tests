@@ -1,7 +1,7 @@
 // Checks which items leave when new pins leave no room for them all.
 import json
-import random
-import shortlist { Learner, Pin, Showing }
+import shortlist { Learner, Pin }
+import ../measure/visitors { Visitors, common_appeals }
 
 const common = `"a":{"chosen":40,"passed_over":60},"b":{"chosen":30,"passed_over":70},`
   + `"c":{"chosen":20,"passed_over":80},"r":{"chosen":10,"passed_over":90}`
@@ -53,14 +53,11 @@ test "items leave one at a time, so the next to last can be next" {
 
 test "pinning a different poor item each time doesn't push the best ones off" {
   set_time_limit(120s)
-  items = List.filled_by(20, item => item)
   var picks = 0
   for seed in 0..20 {
-    var learner = Learner<Int>.new(4), rng = random.new(seed)
+    var learner = Learner<Int>.new(4), visitors = Visitors.new(common_appeals, seed)
     for visit in 0..20_000 {
-      showing = learner.show(items, [Pin { item: visit % 8, position: 0 }])
-      chosen = showing.items.find_where(item => rng.chance(0.02 * F64(item + 1)))
-      learner.record(showing, chosen)
+      chosen = visitors.visit(edit learner, [Pin { item: visit % 8, position: 0 }]).chosen
       picks += Int(visit >= 10_000 and chosen is not none)
     }
   }

@@ -1,32 +1,15 @@
 // Checks that a learner with a memory gives unlucky items another try.
 import bytes
 import json
-import random
 import shortlist { Learner, Pin }
+import ../measure/visitors { Visitors, rare_appeals }
 
 const items = List.filled_by(20, item => item)
 
-// What the visitors were shown, and how many of them picked.
-data Visits { lists: List<List<Int>> = [], picks: Int = 0 }
-
-// Each item is an index into `appeals`.
-fn serve(edit learner: Learner<Int>, appeals: [F64], count: Int, edit rng: random.Rng) -> Visits {
-  var visits = Visits {}
-  for _ in 0..count {
-    showing = learner.show(items[..appeals.size])
-    chosen = showing.items.find_where(item => rng.chance(appeals[item]))
-    learner.record(showing, chosen)
-    visits.lists.push(showing.items)
-    visits.picks += Int(chosen is not none)
-  }
-
-  visits
-}
-
 // Returns the lists that were shown to visitors who passed over every item.
 fn ignore(edit learner: Learner<Int>, eligible: Size, count: Int) -> List<List<Int>> {
-  var rng = random.new(0)
-  serve(edit learner, List.filled(eligible, 0.0), count, edit rng).lists
+  var visitors = Visitors.new(List.filled(eligible, 0.0), seed: 0)
+  visitors.visits(edit learner, count).map(visit => visit.list)
 }
 
 fn with_memory(size: Size, memory: Int) -> Learner<Int> {
@@ -55,23 +38,22 @@ test "saving and loading changes no later list" {
 }
 
 test "an item that becomes good after a spell with no picks gets to the top" {
-  var learner = with_memory(size: 4, memory: 200), rng = random.new(each(0..20))
+  var learner = with_memory(size: 4, memory: 200)
   _ = ignore(edit learner, eligible: 20, count: 2000)
-  appeals = items.map(item => if item == 0 { 0.4 } else { 0.0 })
-  lists = serve(edit learner, appeals, 20_000, edit rng).lists
-  expect lists[10_000..].count(list => list[0] == 0) >= 9000
+  var visitors = Visitors.new(items.map(item => if item == 0 { 0.4 } else { 0.0 }), each(0..20))
+  visitors.teach(edit learner, 10_000)
+  expect visitors.visits(edit learner, 10_000).count(visit => visit.list[0] == 0) >= 9000
 }
 
 test "the best item isn't lost when picks are rare" {
   set_time_limit(300s)
-  appeals = items.map(item => 0.001 * F64(item + 1))
   var picks = 0
   for seed in 0..20 {
-    var learner = with_memory(size: 4, memory: 200), rng = random.new(seed)
-    _ = serve(edit learner, appeals, 50_000, edit rng)
-    late = serve(edit learner, appeals, 50_000, edit rng)
-    expect late.lists.any(list => list.has(19))
-    picks += late.picks
+    var learner = with_memory(size: 4, memory: 200), visitors = Visitors.new(rare_appeals, seed)
+    visitors.teach(edit learner, 50_000)
+    late = visitors.visits(edit learner, 50_000)
+    expect late.any(visit => visit.list.has(19))
+    picks += late.count(visit => visit.chosen is not none)
   }
 
   expect F64(picks) / (20.0 * 50_000.0) >= 0.055
