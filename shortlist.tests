@@ -1,6 +1,5 @@
 import codec
-
-const letters: List<Text> = ["a", "b", "c", "d", "e", "f"]
+import ./tests/helpers { letters }
 
 test "the first list follows the order of the eligible items" {
   var learner = Learner<Text>.new(3)

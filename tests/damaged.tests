@@ -2,29 +2,17 @@
 import bytes { Bytes }
 import json { Json }
 import shortlist { Learner, Tally }
+import ./helpers { BothCounts, Saved }
 
-data Whole { chosen: Size, passed_over: Size }
 data NoPicks { passed_over: Size }
 data NoPasses { chosen: Size }
 data Misspelled { chosen: Size, passedover: Size }
 data Nulls { chosen: Size?, passed_over: Size? }
 data Empty {}
 
-// This is saved as a learner is, with any record in place of a tally.
-data Lookalike<Counts> {
-  size: Int,
-  max_steps: Int,
-  memory: Int?,
-  reports: Int,
-  tallies: Map<Text, Counts>,
-  last_shown: List<Text>,
-}
-
 // A user may also save a tally in a type of their own.
 data Snapshot<Counts> { counts: Counts }
 
-Lookalike<Counts: Json> is Json
-Lookalike<Counts: Bytes<For>> is Bytes
 Snapshot<Counts: Json> is Json
 Snapshot<Counts: Bytes<For>> is Bytes
 
@@ -35,10 +23,10 @@ fn loaded<Counts: Json + Bytes<bytes.Anywhere> + Copy + Owned>(
 ) -> List<Tally?> {
   var tallies = Map<Text, Counts>()
   tallies["a"] = counts
-  learner = Lookalike { size: 2, max_steps: 1, memory, reports: 0, tallies, last_shown: [] }
+  learner = Saved { size: 2, memory, reports: 0, tallies }
   snapshot = Snapshot { counts }
   [
-    json.try_decode<Learner<Text>>(json.encode(learner))?.tally("a"),
+    learner.try_load()?.tally("a"),
     bytes.try_decode<Learner<Text>>(bytes.encode(learner))?.tally("a"),
     json.try_decode<Snapshot<Tally>>(json.encode(snapshot))?.counts,
     bytes.try_decode<Snapshot<Tally>>(bytes.encode(snapshot))?.counts,
@@ -48,7 +36,7 @@ fn loaded<Counts: Json + Bytes<bytes.Anywhere> + Copy + Owned>(
 test "a tally loads if and only if it has both counts" (chosen: u32, passed_over: u32) {
   memory: Int? = each(none, 1 << 33)
   whole = Tally { chosen, passed_over }
-  expect loaded(Whole { chosen, passed_over }, memory) == [whole, whole, whole, whole]
+  expect loaded(BothCounts { chosen, passed_over }, memory) == [whole, whole, whole, whole]
 
   nothing: List<Tally?> = [none, none, none, none]
   expect loaded(NoPicks { passed_over }, memory) == nothing

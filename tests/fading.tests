@@ -18,13 +18,13 @@ test "a fade drops a tally that was loaded empty" {
 
 test "after a fade, an item that was written off climbs the list a step at a time" {
   var learner = seeded([(8, 2), (7, 2), (6, 2), (0, 1)])
-  expect learner.show(letters).items == ["a", "b", "c"]
+  expect learner.show(letters[..4]).items == ["a", "b", "c"]
 
   learner.fade()
   expect tallies(learner) == "a 4/1, b 4/1, c 3/1" and learner.optimistic_appeal("d") == 1.0
-  expect learner.show(letters).items == ["a", "b", "d"]
-  expect learner.show(letters).items == ["a", "d", "b"]
-  expect learner.show(letters).items == ["d", "a", "b"]
+  expect learner.show(letters[..4]).items == ["a", "b", "d"]
+  expect learner.show(letters[..4]).items == ["a", "d", "b"]
+  expect learner.show(letters[..4]).items == ["d", "a", "b"]
 }
 
 test "a report halves the full tallies that it reaches, and a refused one halves none" {

@@ -1,7 +1,8 @@
 // A slow, plain version of how a list is made, written from README.md and NOTES.md. It shares no
 // code with the package, and says exactly which list each call must return.
 import random
-import shortlist { Learner, Pin, Showing }
+import shortlist { Learner, Pin }
+import ./helpers { showing_of }
 
 // The pins must be ones that can be honored, and no item may be overdue, which takes 1,000 reports
 // with a memory.
@@ -81,10 +82,6 @@ fn take_step<Item: Key + Owned + Copy>(
   at = gaps.find(largest) else panic("the largest gap is one of them")
   if at + 1 < row.size { row.swap(at, at + 1) } else { swap(edit row[at], edit off_list[0]) }
 }
-
-// Returns a showing of exactly these items. To a new learner they all tie, so they keep their
-// order.
-fn showing_of(items: [Int]) -> Showing<Int> { Learner<Int>.new(items.size).show_after(none, items) }
 
 // Returns a learner for which each item has been passed over that many times.
 fn taught(size: Size, max_steps: Size, passes: [Int]) -> Learner<Int> {

@@ -1,25 +1,23 @@
 // Checks which items leave when new pins leave no room for them all.
-import json
 import shortlist { Learner, Pin }
 import ../measure/visitors { Visitors, common_appeals }
-
-const common = `"a":{"chosen":40,"passed_over":60},"b":{"chosen":30,"passed_over":70},`
-  + `"c":{"chosen":20,"passed_over":80},"r":{"chosen":10,"passed_over":90}`
+import ./helpers { BothCounts, Saved }
 
 // Returns the list after `last`, with items and pins given as letters, and a dot for no pin. Out of
 // 100 times, a was picked 40, b 30, c 20 and r 10.
 fn next(last: Str, eligible: Str, pinned: Str, picks_of_p: Int = 5, max_steps: Int = 0) -> Text {
-  tally_of_p = "\{\"chosen\":{picks_of_p},\"passed_over\":{100 - picks_of_p}}"
-  var learner = json.decode<Learner<Text>>(
-    "\{\"size\":4,\"max_steps\":{max_steps},\"reports\":500,"
-      + "\"tallies\":\{{common},\"p\":{tally_of_p}},\"last_shown\":{json.encode(items_in(last))}}"
-  )
+  picks = Map<Text, Int>.of_pairs([("a", 40), ("b", 30), ("c", 20), ("r", 10), ("p", picks_of_p)])
+  var saved = Saved<BothCounts> { size: 4, max_steps, reports: 500, last_shown: items_in(last) }
+  for item, chosen in picks {
+    saved.tallies[item] = BothCounts { chosen, passed_over: 100 - chosen }
+  }
 
   var pins = List<Pin<Text>>()
   for position, item in items_in(pinned) {
     if item != "." { pins.push(Pin { item, position }) }
   }
 
+  var learner = saved.load()
   learner.show(items_in(eligible), pins).items.join("")
 }
 

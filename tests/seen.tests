@@ -4,27 +4,27 @@ import ./helpers { letters, seeded, showing_of, tallies }
 
 test "with no choice, only the items that were seen are passed over" {
   var learner = Learner<Text>.new(4)
-  learner.record_seen(learner.show(letters), chosen: none, seen: 2)
+  learner.record_seen(learner.show(letters[..4]), chosen: none, seen: 2)
   expect tallies(learner) == "a 0/1, b 0/1" and learner.reports == 1
-  expect learner.show(letters).items == ["a", "c", "b", "d"]
+  expect learner.show(letters[..4]).items == ["a", "c", "b", "d"]
 }
 
 test "the choice is credited, and the items above it are passed over" {
   var learner = Learner<Text>.new(4)
-  learner.record_seen(learner.show(letters), chosen: 2, seen: 3)
+  learner.record_seen(learner.show(letters[..4]), chosen: 2, seen: 3)
   expect tallies(learner) == "a 0/1, b 0/1, c 1/0"
 }
 
 test "an item below the choice is left alone even if it was seen" {
   var learner = seeded([(3, 7), (5, 5), (1, 9)])
   learner.set_memory(10)
-  learner.record_seen(showing_of(letters), chosen: 1, seen: each(3, 4))
+  learner.record_seen(showing_of(letters[..4]), chosen: 1, seen: each(3, 4))
   expect tallies(learner) == "a 2/4, b 4/2, c 1/9"
 }
 
 test "seeing nothing still counts as a report, and seeing it all is like giving no number" {
   var learner = Learner<Text>.new(4)
-  showing = learner.show(letters)
+  showing = learner.show(letters[..4])
   learner.record_seen(showing, chosen: none, seen: 0)
   expect tallies(learner) == "" and learner.reports == 1
 
@@ -69,14 +69,14 @@ test "a position outside the showing is refused as that, whatever the number" {
 test "a full tally is only halved if its item was seen" {
   var learner = seeded([(3, 7), (5, 5), (1, 9)])
   learner.set_memory(10)
-  learner.record_seen(showing_of(letters), chosen: none, seen: 2)
+  learner.record_seen(showing_of(letters[..4]), chosen: none, seen: 2)
   expect tallies(learner) == "a 2/4, b 3/3, c 1/9"
 }
 
 test "the number counts from the top of the list that was shown, pins included" {
   var learner = Learner<Text>.new(4)
   pins = [Pin<Text> { item: "d", position: 0 }]
-  early = learner.show(letters, pins)
+  early = learner.show(letters[..4], pins)
   expect early.items == ["d", "a", "b", "c"]
   expect learner.show(["b", "c"], pins).items == ["b", "c"]
 
@@ -98,7 +98,7 @@ test "a count at its limit only refuses a report that would add to it" {
 
 test "full counts just below what was seen or chosen don't refuse a report" {
   var learner = seeded([(0, 0), (1 << 56, 1 << 56)])
-  learner.record_seen(showing_of(letters), chosen: none, seen: 1)
-  learner.record_seen(showing_of(letters), chosen: 0, seen: 2)
+  learner.record_seen(showing_of(letters[..4]), chosen: none, seen: 1)
+  learner.record_seen(showing_of(letters[..4]), chosen: 0, seen: 2)
   expect tallies(learner) == "a 1/1, b {1 << 56}/{1 << 56}"
 }
