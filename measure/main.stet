@@ -1,5 +1,5 @@
-// Prints the README's table, of how a memory and fading help a learner to follow a change of
-// tastes.
+// Prints the table in measure/README.md of how a memory and fading help a learner to follow a
+// change of tastes.
 import shortlist { Learner }
 import ./visitors { Visitors, common_appeals }
 

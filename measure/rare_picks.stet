@@ -1,4 +1,4 @@
-// Prints the README's table, of how a memory does when picks are rare.
+// Prints the table in measure/README.md of how a memory does when picks are rare.
 import shortlist { Learner }
 import ./visitors { Visit, Visitors, rare_appeals }
 

@@ -121,7 +121,7 @@ fn wait_for_a_retry(passes: Int, memory: Int?) -> Int {
   learner.reports - passes
 }
 
-test "README.md's figures for how late a retry can come" {
+test "measure/README.md's figures for how late a retry can come" {
   expect wait_for_a_retry(passes: 20, memory: none) / 1000 == 617
   expect [20, 60, 200].map(passes => wait_for_a_retry(passes, 200)) == [1606, 7024, 24_378]
   expect [20, 60, 200].map(passes => wait_for_a_retry(passes, 1000)) == [5481, 28_931, 105_278]
