@@ -125,6 +125,8 @@ fn best_swap(scores: [F64], shown: Size) -> Step? {
     every lower in 1..shown { not (scores[lower] > scores[lower - 1]) }
   }
 
+  if shown < 2 { return none }
+
   var step: Step? = none, most_gain = 0.0
   for lower in 1..shown {
     invariant if step is some(found) {
@@ -153,7 +155,7 @@ fn best_entry(scores: [F64], shown: Size) -> Step? {
     shown == 0 or every lower in shown..scores.size { not (scores[lower] > scores[shown - 1]) }
   }
 
-  if shown == 0 { return none }
+  if shown == 0 or shown == scores.size { return none }
 
   upper = shown - 1
   var step: Step? = none, most_gain = 0.0
